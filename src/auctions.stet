@@ -1,0 +1,44 @@
+// The routes for an auction as a whole.
+import error
+import json { Json }
+import time
+import server/http { Created, Reply, Request, Response, Staff }
+import server/verbs { Verbs }
+import ./state { Auction, database, Money, Name, Terms, Years }
+
+pub fn add_routes(edit router: http.Router<Text>) { router.write("POST /auctions", create) }
+
+data NewAuction is Json {
+  first_forest: Name,
+  second_forest: Name,
+  mature_age: Years,
+  uncut_until: time.Date,
+  budget: Money,
+}
+
+// What every member may know of an auction. The budget is left out, since it would guide bids.
+data Notice is Json {
+  id: Text,
+  first_forest: Text,
+  second_forest: Text,
+  mature_age: Int,
+  uncut_until: time.Date,
+}
+
+fn notice(id: Str, auction: Auction) -> Notice {
+  Terms { first_forest, second_forest, mature_age, uncut_until } = auction.terms
+  Notice { id, first_forest, second_forest, mature_age, uncut_until }
+}
+
+fn create(staff: Staff<Text>, request: Request, new: NewAuction) -> Response {
+  database.write(request, staff, (state, tx) => {
+    NewAuction { first_forest, second_forest, mature_age, uncut_until, budget } = new
+    error.check(uncut_until.start_of_day() > tx.now, "uncut_until has to be in the future")
+
+    id = tx.new_id()
+    terms = Terms { first_forest, second_forest, mature_age, uncut_until }
+    auction = Auction { terms, budget }
+    state.auctions.insert(id, auction)
+    Created(notice(id, auction)).respond()
+  })
+}
