@@ -1,0 +1,76 @@
+// Small maps, and a slow model that answers questions about them by trying every set of plots. It
+// shares no code with the planner. A set of plots is a bit mask.
+import random
+import ./land { Site }
+
+// Makes a grid whose left edge touches the first forest, and whose right edge touches the second.
+// A digit is a plot's price, and a dot is a gap. Plots are numbered in reading order.
+pub fn grid(rows: [Str]) -> List<Site> {
+  var cells = List<(Int, Int)>()
+  for y, row in rows {
+    for x, cell in row.bytes { if cell != '.' { cells.push((x, y)) } }
+  }
+
+  cells.map(((x, y)) => Site {
+    price: rows[y][x] - '0',
+    neighbors: [(x, y - 1), (x - 1, y), (x + 1, y), (x, y + 1)].filter_map(cell => cells.find(cell)),
+    touches_first: x == 0,
+    touches_second: x == rows[y].size - 1,
+  })
+}
+
+// Up to nine plots with any borders. Prices often tie, and some plots are already held.
+pub fn random_land(edit rng: random.Rng) -> List<Site> {
+  var land = List<Site>()
+  rarity = 2 + rng.below(3)
+  for plot in 0..rng.below(10) {
+    land.push(Site {
+      price: u32(rng.below(6)),
+      neighbors: [],
+      touches_first: rng.below(if plot < 3 { 2 } else { 12 }) == 0,
+      touches_second: rng.below(if plot > 4 { 2 } else { 12 }) == 0,
+    })
+    for other in 0..plot {
+      if rng.below(rarity) > 0 { continue }
+      land[plot].neighbors.push(other)
+      land[other].neighbors.push(plot)
+    }
+  }
+
+  land
+}
+
+pub fn has(set: Int, plot: Int) -> Bool { ((set >> plot) & 1) == 1 }
+
+pub fn set_of(plots: [Int]) -> Int {
+  var set = 0
+  for plot in plots { set |= 1 << plot }
+  set
+}
+
+pub fn price_of(land: [Site], set: Int) -> Int {
+  var total = 0
+  for plot, site in land { if has(set, plot) { total += site.price } }
+  total
+}
+
+// Whether an animal can get from one forest to the other without leaving the set.
+pub fn can_cross(land: [Site], set: Int) -> Bool {
+  var reached = 0
+  for _ in land {
+    for plot, site in land {
+      if has(set, plot) and (site.touches_first or site.neighbors.any(next => has(reached, next))) {
+        if site.touches_second { return true }
+        reached |= 1 << plot
+      }
+    }
+  }
+
+  false
+}
+
+pub fn least_cost(land: [Site]) -> Int? {
+  var costs = List<Int>()
+  for set in 0..(1 << land.size) { if can_cross(land, set) { costs.push(price_of(land, set)) } }
+  costs.min()
+}
