@@ -8,12 +8,16 @@ import ./land { Site }
 pub fn grid(rows: [Str]) -> List<Site> {
   var cells = List<(Int, Int)>()
   for y, row in rows {
-    for x, cell in row.bytes { if cell != '.' { cells.push((x, y)) } }
+    for x, cell in row.bytes {
+      if cell != '.' { cells.push((x, y)) }
+    }
   }
 
   cells.map(((x, y)) => Site {
     price: rows[y][x] - '0',
-    neighbors: [(x, y - 1), (x - 1, y), (x + 1, y), (x, y + 1)].filter_map(cell => cells.find(cell)),
+    neighbors: [(x, y - 1), (x - 1, y), (x + 1, y), (x, y + 1)].filter_map(
+      cell => cells.find(cell)
+    ),
     touches_first: x == 0,
     touches_second: x == rows[y].size - 1,
   })
@@ -30,6 +34,7 @@ pub fn random_land(edit rng: random.Rng) -> List<Site> {
       touches_first: rng.below(if plot < 3 { 2 } else { 12 }) == 0,
       touches_second: rng.below(if plot > 4 { 2 } else { 12 }) == 0,
     })
+
     for other in 0..plot {
       if rng.below(rarity) > 0 { continue }
       land[plot].neighbors.push(other)
@@ -50,7 +55,10 @@ pub fn set_of(plots: [Int]) -> Int {
 
 pub fn price_of(land: [Site], set: Int) -> Int {
   var total = 0
-  for plot, site in land { if has(set, plot) { total += site.price } }
+  for plot, site in land {
+    if has(set, plot) { total += site.price }
+  }
+
   total
 }
 
@@ -71,6 +79,33 @@ pub fn can_cross(land: [Site], set: Int) -> Bool {
 
 pub fn least_cost(land: [Site]) -> Int? {
   var costs = List<Int>()
-  for set in 0..(1 << land.size) { if can_cross(land, set) { costs.push(price_of(land, set)) } }
+  for set in 0..(1 << land.size) {
+    if can_cross(land, set) { costs.push(price_of(land, set)) }
+  }
+
   costs.min()
+}
+
+// For every set, the fewest of its plots that would have to be felled to stop animals crossing.
+pub fn widths(land: [Site]) -> List<Int> {
+  var found = List<Int>()
+  for set in 0..(1 << land.size) {
+    var fewest = if can_cross(land, set) { land.size } else { 0 }
+    for plot in 0..land.size {
+      if has(set, plot) { fewest = min(fewest, 1 + found[set ^ (1 << plot)]) }
+    }
+
+    found.push(fewest)
+  }
+
+  found
+}
+
+pub fn already_held(land: [Site]) -> Int {
+  var set = 0
+  for plot, site in land {
+    if site.price == 0 { set |= 1 << plot }
+  }
+
+  set
 }
