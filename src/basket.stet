@@ -21,6 +21,14 @@ pub fn Basket.price(self, plot: Int) -> u32 {
   if @is_bought[plot] { 0 } else { @land[plot].price }
 }
 
+pub fn Basket.can_afford_more(self) -> Bool {
+  for plot in 0..@land.size {
+    if 0 < @price(plot) <= @left { return true }
+  }
+
+  false
+}
+
 // Buys each of the plots that isn't held yet. The caller has checked that there's enough money.
 pub fn Basket.buy(edit self, plots: [Int]) {
   for plot in plots {

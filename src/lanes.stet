@@ -80,9 +80,48 @@ pub fn Lanes.cheapest_addition(self, basket: Basket) -> Way? {
 // Adds the lane that `cheapest_addition` found.
 pub fn Lanes.add(edit self, way: Way) {
   for arc in way.arcs {
-    @arcs[arc].room -= 1
-    @arcs[arc ^ 1].room += 1
+    if @arcs[arc].room != unlimited { @arcs[arc].room -= 1 }
+    if @arcs[arc ^ 1].room != unlimited { @arcs[arc ^ 1].room += 1 }
   }
+}
+
+// The plots that the lanes can't do without, which make up the corridor's narrowest parts.
+pub fn Lanes.pinch_points(self, basket: Basket) -> List<Int> {
+  free_moves = graph.Graph.of(@leaving, (moves, arcs) => {
+    for arc in arcs {
+      if @arcs[arc].room > 0 and @price(basket, arc) == 0 { moves.add(@arcs[arc].to) }
+    }
+  })
+
+  // A full plot's exit leads back to its entry, so the two are in one component just when there's
+  // a free detour.
+  component = free_moves.strongly_connected_components().labels
+  var found = List<Int>()
+  for plot in 0..@plot_count {
+    is_full = @arcs[entry(plot)].room == 0
+    if is_full and component[entry(plot)] != component[exit(plot)] { found.push(plot) }
+  }
+
+  found
+}
+
+// The cheapest way to keep every lane without this pinch point, if the basket can afford it.
+pub fn Lanes.cheapest_detour(self, basket: Basket, plot: Int) -> Way? {
+  @cheapest_way(basket, entry(plot), exit(plot))
+}
+
+// Lets any number of lanes use this plot, so that it no longer counts as narrow.
+pub fn Lanes.share(edit self, plot: Int) { @arcs[entry(plot)].room = unlimited }
+
+// Whether shared plots lead from forest to forest, so that nothing is left to count as narrow.
+pub fn Lanes.is_shared_throughout(self) -> Bool {
+  shared_moves = graph.Graph.of(@leaving, (moves, arcs) => {
+    for arc in arcs {
+      if @arcs[arc].room == unlimited { moves.add(@arcs[arc].to) }
+    }
+  })
+
+  shared_moves.reached([@first_forest()])[@second_forest()]
 }
 
 // The width of the corridor that the basket's plots form with those that were already held.
