@@ -10,11 +10,13 @@ import server/members
 import server/saved_state
 import ./accounts
 import ./auctions
+import ./plots
 import ./state { database, staff_role }
 
 fn add_routes(edit router: http.Router<Text>) {
   accounts.add_routes(edit router)
   auctions.add_routes(edit router)
+  plots.add_routes(edit router)
   router.health("/healthz", () => true)
 }
 
@@ -27,11 +29,7 @@ pub fn main() {
   host = settings.host("HOST") else "127.0.0.1"
   port = settings.port("PORT") else 8080
 
-  http_config = http.Config {
-    max_body: 65_536,
-    staff_role,
-    logged_params: ["id"],  // The log shows each write's :id, so it mustn't be a secret.
-  }
+  http_config = http.Config { max_body: 65_536, staff_role, logged_params: ["id", "plot"] }
 
   // Check the settings first, since opening the data may upgrade it, and that can't be undone.
   http_config.validate(host)

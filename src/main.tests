@@ -2,13 +2,21 @@
 import server/access_test { Customer }
 import server/request_search
 import server/scenarios
-import ./scenes { auction_json, log_in, sign_up, with_server }
+import ./scenes { open_auction, sign_up, with_server }
 
 fn set_up_grower(name: Str) -> Customer {
-  (fund, grower) = (log_in("fund"), sign_up(name))
-  _ = fund.post("/auctions", auction_json(100))
+  (auction, grower) = (open_auction(100), sign_up(name))
+  auction.enter("{name}-1", name, [], ["first", "second"])
 
-  Customer { people: [grower], staff: [fund], staff_only: ["POST /auctions"] }
+  Customer {
+    people: [grower],
+    staff: [auction.fund],
+    staff_only: [
+      "POST /auctions",
+      "GET /auctions/:id/plots",
+      "PUT DELETE /auctions/:id/plots/:plot",
+    ],
+  }
 }
 
 test "each route keeps growers apart" with scenarios {

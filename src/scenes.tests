@@ -1,6 +1,6 @@
 // Steps that the scenes share. A scene runs the real server on a simulated network, disk and clock.
 import json
-import server/scenarios { TestClient, anonymous, as_user }
+import server/scenarios { Reply, TestClient, anonymous, as_user }
 import ./main as server
 
 pub fn with_server(scene: fn()) {
@@ -25,3 +25,41 @@ pub fn auction_json(budget: Int, uncut_until: Str = "2040-01-01") -> Text {
     .put("budget", budget)
     .finish()
 }
+
+pub fn survey_json(
+  grower: Str,
+  neighbors: List<Text>,
+  forests: List<Text> = [],
+  tree_age: Int = 30,
+) -> Text {
+  json.object()
+    .put("grower", grower)
+    .put("tree_age", tree_age)
+    .put("neighbors", neighbors)
+    .put("forests", forests)
+    .finish()
+}
+
+// An auction, and the member of staff who runs it.
+pub data TestAuction { fund: TestClient, path: Text }
+
+pub fn open_auction(budget: Int) -> TestAuction {
+  fund = log_in("fund")
+  id = fund.post("/auctions", auction_json(budget)).text_at("id")
+  TestAuction { fund, path: "/auctions/{id}" }
+}
+
+pub fn TestAuction.plot(self, plot: Str) -> Text { "{@path}/plots/{plot}" }
+
+pub fn TestAuction.enter(
+  self,
+  plot: Str,
+  grower: Str,
+  neighbors: List<Text>,
+  forests: List<Text> = [],
+  tree_age: Int = 30,
+) {
+  expect @fund.put(@plot(plot), survey_json(grower, neighbors, forests, tree_age)).status() == 204
+}
+
+pub fn TestAuction.map(self) -> Reply { @fund.get("{@path}/plots") }

@@ -1,9 +1,13 @@
 // The stored data, and the rules that every change to it has to pass.
+import error
 import time
 import server/saved_state { Tx }
 import server/store
 
 pub const staff_role = 1
+
+// The most plots in one auction. It keeps the slowest plan to some seconds.
+pub const max_plots = 2_000
 
 pub type Name = Text where 1 <= it.size <= 200
 pub type Years = Int where 0 <= it <= 1_000
@@ -21,8 +25,35 @@ pub data Terms {
 
 pub data Auction { terms: Terms, budget: Money }
 
-pub type State { pub auctions: store.Table<Text, Auction> = store.Table() }
+// The fund's code for a piece of land, which is the same in every auction. It has no capitals, so
+// that "A1" and "a1" can't be paid for as two plots.
+pub type PlotId = Text where is_plot_id(it), "must be up to 64 of a-z, 0-9, '.' and '-'"
+
+fn is_plot_id(text: Str) -> Bool {
+  1 <= text.size <= 64 and text.bytes.all(byte => byte is 'a'..='z' | '0'..='9' | '.' | '-')
+}
+
+pub type Forest = first | second
+pub type Forests = List<Forest> where it.size <= 2
+pub type Neighbors = List<PlotId> where it.size <= 16
+
+// `grower` is a member's id, and `forests` has those that the plot touches. Two plots are neighbors
+// if either lists the other.
+pub data Plot { grower: Text, tree_age: Years, neighbors: Neighbors, forests: Forests }
+
+pub fn Plot.is_mature(self, terms: Terms) -> Bool { @tree_age >= terms.mature_age }
+
+// An auction's id, and a plot's.
+pub type PlotKey = (Text, Text)
+
+pub type State {
+  pub auctions: store.Table<Text, Auction> = store.Table(),
+  pub plots: store.Table<PlotKey, Plot> = store.Table(),
+}
+
 pub State is store.Tables
+
+pub fn State.auction(self, id: Str) -> Auction { error.found(@auctions.get(id)) }
 
 pub const database = saved_state.Database<State>.new()
 
@@ -32,7 +63,7 @@ pub State is saved_state.Stored {
   // This runs after every change, whichever route made it. If a rule is broken, nothing is saved.
   fn rules(before: State, after: State, edit tx: Tx) {
     // A new table won't compile until it's listed here.
-    State { auctions } = after
+    State { auctions, plots: _ } = after
 
     terms_stand = auctions.all_changes(before.auctions, (_, earlier, later) => {
       earlier is none or earlier?.terms == later?.terms
