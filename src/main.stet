@@ -7,15 +7,22 @@ import server/auth
 import server/config
 import server/http
 import server/members
+import server/private_rows
 import server/saved_state
+import ./access
 import ./accounts
 import ./auctions
+import ./growers
 import ./plots
 import ./state { database, staff_role }
+
+// These are the only functions that can open a sealed price.
+claim never uses private_rows.read_as except [access.own_price]
 
 fn add_routes(edit router: http.Router<Text>) {
   accounts.add_routes(edit router)
   auctions.add_routes(edit router)
+  growers.add_routes(edit router)
   plots.add_routes(edit router)
   router.health("/healthz", () => true)
 }

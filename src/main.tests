@@ -2,15 +2,17 @@
 import server/access_test { Customer }
 import server/request_search
 import server/scenarios
-import ./scenes { open_auction, sign_up, with_server }
+import ./scenes { log_in, open_auction, sign_up, with_server }
 
 fn set_up_grower(name: Str) -> Customer {
-  (auction, grower) = (open_auction(100), sign_up(name))
+  (auction, grower, spare) = (open_auction(100), sign_up(name), log_in(name))
   auction.enter("{name}-1", name, [], ["first", "second"])
+  _ = auction.bid(grower, "{name}-1", 60)
 
   Customer {
     people: [grower],
     staff: [auction.fund],
+    leavers: [(spare, spare.new_request("POST", "/logout", ""))],
     staff_only: [
       "POST /auctions",
       "GET /auctions/:id/plots",

@@ -29,6 +29,9 @@ fn enter(staff: Staff<Text>, request: Request, id: Str, plot: PlotId, survey: Su
 
     Survey { tree_age, neighbors, forests, .. } = survey
     error.check(not neighbors.has(plot), "a plot can't be its own neighbor")
+
+    // A new grower mustn't be held to the last one's price.
+    if state.plots.get((id, plot))?.grower != grower.id { state.bids.remove((id, plot)) }
     state.plots.put((id, plot), Plot { grower: grower.id, tree_age, neighbors, forests })
     http.empty(204)
   })
@@ -38,6 +41,7 @@ fn remove(staff: Staff<Text>, request: Request, id: Str, plot: PlotId) -> Respon
   database.write(request, staff, (state, _) => {
     _ = state.auction(id)
     if not state.plots.has((id, plot)) { fail error.not_found() }
+    state.bids.remove((id, plot))
     state.plots.remove((id, plot))
     http.empty(204)
   })
@@ -50,6 +54,7 @@ data PlotView is Json {
   is_mature: Bool,
   neighbors: List<PlotId>,
   forests: List<Forest>,
+  has_bid: Bool,
 }
 
 data MapView is Json { plots: List<PlotView> }
@@ -65,6 +70,7 @@ fn list(_: Staff<Text>, id: Str) -> MapView {
     is_mature: row.is_mature(terms),
     neighbors: row.neighbors,
     forests: row.forests,
+    has_bid: state.bids.has((id, plot)),
   })
 
   MapView { plots }

@@ -63,3 +63,7 @@ pub fn TestAuction.enter(
 }
 
 pub fn TestAuction.map(self) -> Reply { @fund.get("{@path}/plots") }
+
+pub fn TestAuction.bid(self, grower: TestClient, plot: Str, price: Int) -> Reply {
+  grower.put("{@plot(plot)}/bid", json.object().put("price", price).finish())
+}

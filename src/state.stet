@@ -1,6 +1,7 @@
 // The stored data, and the rules that every change to it has to pass.
 import error
 import time
+import server/private_rows { Private }
 import server/saved_state { Tx }
 import server/store
 
@@ -14,6 +15,9 @@ pub type Years = Int where 0 <= it <= 1_000
 
 // Money is in whole rupiah. Every amount is small enough for JavaScript to read exactly.
 pub type Money = Int where 0 <= it <= 1_000_000_000_000_000
+
+// What a grower asks for one plot. It fits the u32 that the planner's searches use.
+pub type Price = Int where 1 <= it <= 4_000_000_000
 
 // What growers are asked to put a price on.
 pub data Terms {
@@ -46,9 +50,17 @@ pub fn Plot.is_mature(self, terms: Terms) -> Bool { @tree_age >= terms.mature_ag
 // An auction's id, and a plot's.
 pub type PlotKey = (Text, Text)
 
+pub data PlotIndexes { grower: store.Index<Text> }
+
+pub PlotIndexes is store.Indexes<PlotKey, Plot> {
+  fn add_keys(edit self, _key: PlotKey, plot: Plot) { @grower.add(plot.grower) }
+}
+
+// A `Private` price is sealed: any module can move it or compare it, but few may open it.
 pub type State {
   pub auctions: store.Table<Text, Auction> = store.Table(),
-  pub plots: store.Table<PlotKey, Plot> = store.Table(),
+  pub plots: store.Table<PlotKey, Plot, store.InMemory, PlotIndexes> = store.Table(),
+  pub bids: store.Table<PlotKey, Private<Price>> = store.Table(),
 }
 
 pub State is store.Tables
@@ -63,12 +75,24 @@ pub State is saved_state.Stored {
   // This runs after every change, whichever route made it. If a rule is broken, nothing is saved.
   fn rules(before: State, after: State, edit tx: Tx) {
     // A new table won't compile until it's listed here.
-    State { auctions, plots: _ } = after
+    State { auctions, plots, bids } = after
 
     terms_stand = auctions.all_changes(before.auctions, (_, earlier, later) => {
       earlier is none or earlier?.terms == later?.terms
     })
 
     tx.guard_rule("an auction's terms never change", terms_stand)
+
+    own_bids = bids.all_new_values(before.bids, bid => bid, bid => bid.owner == tx.user_id)
+    tx.guard_rule("nobody names a price for someone else", own_bids)
+
+    bids_fit = bids.all_changes(before.bids, (key, _, _) => after.bid_fits_plot(key))
+      and plots.all_changes(before.plots, (key, _, _) => after.bid_fits_plot(key))
+    tx.guard_rule("a bid is from its plot's grower", bids_fit)
   }
+}
+
+fn State.bid_fits_plot(self, key: PlotKey) -> Bool {
+  bid = @bids.get(key) else return true
+  @plots.get(key)?.grower == bid.owner
 }

@@ -1,0 +1,19 @@
+// Who may act on a plot, and who may see a price. Handlers open a sealed price only through these.
+import error
+import server/http { SignedIn }
+import server/private_rows { Private }
+import server/saved_state { Tx }
+import ./state { PlotKey, Price, State }
+
+// Someone else's plot gets 404, as if it didn't exist.
+pub fn check_own_plot(state: State, tx: Tx, key: PlotKey) {
+  claim succeeds == (state.plots.row(key) is some(plot) and plot.grower == tx.user_id)
+
+  if error.found(state.plots.get(key)).grower != tx.user_id { fail error.not_found() }
+}
+
+pub fn own_price(caller: SignedIn<Text>, sealed: Private<Price>) -> Price? {
+  claim (result is not none) == (sealed.owner == caller.id)
+
+  sealed.read(private_rows.read_as(caller.id))
+}
