@@ -17,7 +17,7 @@ import ./plots
 import ./state { database, staff_role }
 
 // These are the only functions that can open a sealed price.
-claim never uses private_rows.read_as except [access.own_price]
+claim never uses private_rows.read_as except [access.own_price, state.State.rules]
 
 fn add_routes(edit router: http.Router<Text>) {
   accounts.add_routes(edit router)

@@ -27,7 +27,14 @@ pub data Terms {
   uncut_until: time.Date,
 }
 
-pub data Auction { terms: Terms, budget: Money }
+pub type Stage =
+  | bidding
+  | closing  // Bids are no longer taken, and the first plan hasn't been saved yet.
+  | awarded(chain: List<Text>, width: Int)
+  | over_budget(needed: Int)
+  | no_chain
+
+pub data Auction { terms: Terms, budget: Money, stage: Stage = :bidding }
 
 // The fund's code for a piece of land, which is the same in every auction. It has no capitals, so
 // that "A1" and "a1" can't be paid for as two plots.
@@ -56,16 +63,42 @@ pub PlotIndexes is store.Indexes<PlotKey, Plot> {
   fn add_keys(edit self, _key: PlotKey, plot: Plot) { @grower.add(plot.grower) }
 }
 
+// A grower declines an offer, staff let an unanswered one lapse, and a new plan withdraws one that
+// it has no use for. Only a withdrawn offer can be made again.
+pub type Status = open | signed | declined | lapsed | withdrawn
+
+pub data Offer { amount: Private<Price>, status: Status }
+
+// Whether the fund's money is tied up in it.
+pub fn Offer.is_live(self) -> Bool { @status is :open | :signed }
+
+pub data OfferIndexes { live_plot: store.Index<Text> }
+
+pub OfferIndexes is store.Indexes<PlotKey, Offer> {
+  // No plot is paid for twice: the store refuses a second live offer, in whichever auction.
+  fn add_keys(edit self, key: PlotKey, offer: Offer) {
+    if offer.is_live() { @live_plot.add_unique(key.1) }
+  }
+}
+
 // A `Private` price is sealed: any module can move it or compare it, but few may open it.
 pub type State {
   pub auctions: store.Table<Text, Auction> = store.Table(),
   pub plots: store.Table<PlotKey, Plot, store.InMemory, PlotIndexes> = store.Table(),
   pub bids: store.Table<PlotKey, Private<Price>> = store.Table(),
+  pub offers: store.Table<PlotKey, Offer, store.InMemory, OfferIndexes> = store.Table(),
 }
 
 pub State is store.Tables
 
 pub fn State.auction(self, id: Str) -> Auction { error.found(@auctions.get(id)) }
+
+pub fn State.is_bidding(self, id: Str) -> Bool { @auctions.get(id)?.stage is some(:bidding) }
+
+// Whether a contract for this plot has been signed, in any auction.
+pub fn State.is_under_contract(self, plot: Str) -> Bool {
+  @offers.find(it => it.live_plot, plot) is some((_, offer)) and offer.status is :signed
+}
 
 pub const database = saved_state.Database<State>.new()
 
@@ -75,7 +108,7 @@ pub State is saved_state.Stored {
   // This runs after every change, whichever route made it. If a rule is broken, nothing is saved.
   fn rules(before: State, after: State, edit tx: Tx) {
     // A new table won't compile until it's listed here.
-    State { auctions, plots, bids } = after
+    State { auctions, plots, bids, offers } = after
 
     terms_stand = auctions.all_changes(before.auctions, (_, earlier, later) => {
       earlier is none or earlier?.terms == later?.terms
@@ -89,10 +122,79 @@ pub State is saved_state.Stored {
     bids_fit = bids.all_changes(before.bids, (key, _, _) => after.bid_fits_plot(key))
       and plots.all_changes(before.plots, (key, _, _) => after.bid_fits_plot(key))
     tx.guard_rule("a bid is from its plot's grower", bids_fit)
+
+    closing_is_final = plots.all_changes(before.plots, ((id, _), _, _) => before.is_bidding(id))
+      and bids.all_changes(before.bids, ((id, _), _, _) => before.is_bidding(id))
+      and auctions.all_changes(before.auctions, (id, earlier, _) => {
+        earlier is none or before.is_bidding(id) or not after.is_bidding(id)
+      })
+
+    tx.guard_rule("plots and bids never change after closing", closing_is_final)
+
+    as_asked = offers.all_changes(before.offers, (key, earlier, later) => {
+      later is some(offer) and (earlier?.amount == offer.amount or bids.get(key) == offer.amount)
+    })
+
+    tx.guard_rule("an offer is for the price that its grower asked", as_asked)
+
+    contracts_stand = offers.all_old_rows(before.offers, offer => offer.status is not :signed)
+    tx.guard_rule("a signed contract never changes", contracts_stand)
+
+    for id in changed_auctions(before, after) {
+      auction = auctions.get(id) else continue
+      live = offers.all().under(id).values().filter(offer => offer.is_live())
+      cost = live.sum(offer => {
+        reader = private_rows.read_as(offer.amount.owner)
+        Int(offer.amount.read(reader) else panic("a price's owner can read it"))
+      })
+
+      tx.guard_rule("offers and contracts are within the budget", cost <= auction.budget)
+
+      is_complete = match auction.stage {
+        :awarded(chain, _) => after.is_corridor(id, auction.terms, chain)
+        else => live.all(offer => offer.status is :signed)
+      }
+
+      tx.guard_rule("offers are only open for a complete corridor", is_complete)
+    }
   }
 }
 
 fn State.bid_fits_plot(self, key: PlotKey) -> Bool {
   bid = @bids.get(key) else return true
   @plots.get(key)?.grower == bid.owner
+}
+
+// The auctions whose own row or whose offers differ.
+fn changed_auctions(before: State, after: State) -> Set<Text> {
+  var ids = Set<Text>()
+  _ = after.auctions.all_changes(before.auctions, (id, _, _) => {
+    ids.add(id)
+    true
+  })
+
+  _ = after.offers.all_changes(before.offers, ((id, _), _, _) => {
+    ids.add(id)
+    true
+  })
+
+  ids
+}
+
+// Whether the chain leads from forest to forest through mature plots that are under offer here, or
+// under contract. It reads the stored rows afresh, and trusts nothing of the planner's.
+fn State.is_corridor(self, id: Str, terms: Terms, chain: [Text]) -> Bool {
+  var plots = List<Plot>()
+  for at, code in chain {
+    plot = @plots.get((id, code)) else return false
+    is_held = @is_under_contract(code) or @offers.get((id, code))?.status == Status.open
+    is_joined = at == 0 or plot.neighbors.has(chain[at - 1]) or plots[at - 1].neighbors.has(code)
+    if not (plot.is_mature(terms) and is_held and is_joined) { return false }
+    plots.push(plot)
+  }
+
+  plots.first() is some(start)
+    and start.forests.has(:first)
+    and plots.last() is some(end)
+    and end.forests.has(:second)
 }

@@ -54,3 +54,71 @@ test "a bid is from its plot's grower" {
     _ = state.plots.update(("x", "a"), plot => plot.grower = "budi")
   })
 }
+
+fn set_offer(edit state: State, plot: Str, status: Status, amount: Price = 10) {
+  state.offers.put(("x", plot), Offer { amount: sealed("ani", amount), status })
+}
+
+fn set_stage(edit state: State, stage: Stage) {
+  _ = state.auctions.update("x", auction => auction.stage = stage)
+}
+
+// Ani has signed for a, and has offers for b and c.
+fn awarded() -> State {
+  var state = bidding()
+  set_stage(edit state, :awarded(["a", "b", "c"], 1))
+  set_offer(edit state, "a", :signed)
+  for plot in ["b", "c"] { set_offer(edit state, plot, :open) }
+  state
+}
+
+test "plots and bids never change after closing" {
+  expect not is_allowed(awarded(), state => state.bids.put(("x", "b"), sealed("ani", 11)))
+  expect not is_allowed(awarded(), state => {
+    _ = state.plots.update(("x", "b"), plot => plot.tree_age = 1)
+  })
+
+  var closing = bidding()
+  set_stage(edit closing, :closing)
+  expect not is_allowed(closing, state => set_stage(edit state, :bidding))
+}
+
+test "an offer is for the price that its grower asked" {
+  expect is_allowed(awarded(), state => set_offer(edit state, "b", :signed))
+  expect not is_allowed(awarded(), state => set_offer(edit state, "b", :open, amount: 9))
+}
+
+test "a signed contract never changes" {
+  expect not is_allowed(awarded(), state => set_offer(edit state, "a", :open))
+}
+
+test "offers and contracts are within the budget" {
+  for budget in [Money(29), 30] {
+    is_kept = is_allowed(awarded(), state => {
+      _ = state.auctions.update("x", auction => auction.budget = budget)
+    })
+
+    expect is_kept == (budget == 30)
+  }
+}
+
+test "offers are only open for a complete corridor" {
+  expect not is_allowed(awarded(), state => set_offer(edit state, "b", :declined))
+  expect not is_allowed(awarded(), state => set_stage(edit state, :no_chain))
+
+  broken: List<List<Text>> = [[], ["a", "c"], ["a", "b"], ["b", "c"], ["a", "z", "c"]]
+  for chain in broken {
+    expect not is_allowed(awarded(), state => set_stage(edit state, :awarded(chain, 1)))
+  }
+
+  var too_young = awarded()
+  _ = too_young.plots.update(("x", "b"), plot => plot.tree_age = 19)
+  expect not is_allowed(too_young, state => set_offer(edit state, "c", :signed))
+}
+
+test "a plot can't have live offers in two auctions" {
+  offers = awarded().offers
+  for plot in ["a", "b"] {
+    expect offers.has_conflict(("y", plot), Offer { amount: sealed("ani", 10), status: :open })
+  }
+}
