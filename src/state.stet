@@ -31,7 +31,7 @@ pub type Stage =
   | bidding
   | closing  // Bids are no longer taken, and the first plan hasn't been saved yet.
   | awarded(chain: List<Text>, width: Int)
-  | over_budget(needed: Int)
+  | over_budget(shortfall: Int)
   | no_chain
 
 pub data Auction { terms: Terms, budget: Money, stage: Stage = :bidding }
