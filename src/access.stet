@@ -1,9 +1,9 @@
 // Who may act on a plot, and who may see a price. Handlers open a sealed price only through these.
 import error
-import server/http { SignedIn }
+import server/http { SignedIn, Staff }
 import server/private_rows { Private }
 import server/saved_state { Tx }
-import ./state { PlotKey, Price, State }
+import ./state { Offer, PlotKey, Price, State }
 
 // Someone else's plot gets 404, as if it didn't exist.
 pub fn check_own_plot(state: State, tx: Tx, key: PlotKey) {
@@ -16,4 +16,11 @@ pub fn own_price(caller: SignedIn<Text>, sealed: Private<Price>) -> Price? {
   claim (result is not none) == (sealed.owner == caller.id)
 
   sealed.read(private_rows.read_as(caller.id))
+}
+
+// Staff see a price only while the fund stands to pay it.
+pub fn winning_price(_: Staff<Text>, offer: Offer) -> Price? {
+  claim (result is not none) == (offer.status is :open | :signed)
+
+  if offer.is_live() { offer.amount.read(private_rows.read_as(offer.amount.owner)) } else { none }
 }

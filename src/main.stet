@@ -12,16 +12,25 @@ import server/saved_state
 import ./access
 import ./accounts
 import ./auctions
+import ./closing
 import ./growers
+import ./market
 import ./plots
 import ./state { database, staff_role }
 
 // These are the only functions that can open a sealed price.
-claim never uses private_rows.read_as except [access.own_price, state.State.rules]
+claim never uses private_rows.read_as except [
+  access.own_price,
+  access.winning_price,
+  market.decide,
+  market.carry_out,
+  state.State.rules,
+]
 
 fn add_routes(edit router: http.Router<Text>) {
   accounts.add_routes(edit router)
   auctions.add_routes(edit router)
+  closing.add_routes(edit router)
   growers.add_routes(edit router)
   plots.add_routes(edit router)
   router.health("/healthz", () => true)

@@ -15,6 +15,8 @@ fn set_up_grower(name: Str) -> Customer {
     leavers: [(spare, spare.new_request("POST", "/logout", ""))],
     staff_only: [
       "POST /auctions",
+      "POST /auctions/:id/close",
+      "GET /auctions/:id/corridor",
       "GET /auctions/:id/plots",
       "PUT DELETE /auctions/:id/plots/:plot",
     ],

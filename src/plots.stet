@@ -17,7 +17,7 @@ data Survey is Json { grower: Text, tree_age: Years, neighbors: Neighbors, fores
 
 fn enter(staff: Staff<Text>, request: Request, id: Str, plot: PlotId, survey: Survey) -> Response {
   database.write(request, staff, (state, tx) => {
-    _ = state.auction(id)
+    state.check_bidding(id)
     is_new = not state.plots.has((id, plot))
     if is_new and state.plots.count_under(id) >= max_plots {
       fail error.conflict("the auction has too many plots", code: "too_many_plots")
@@ -39,7 +39,7 @@ fn enter(staff: Staff<Text>, request: Request, id: Str, plot: PlotId, survey: Su
 
 fn remove(staff: Staff<Text>, request: Request, id: Str, plot: PlotId) -> Response {
   database.write(request, staff, (state, _) => {
-    _ = state.auction(id)
+    state.check_bidding(id)
     if not state.plots.has((id, plot)) { fail error.not_found() }
     state.bids.remove((id, plot))
     state.plots.remove((id, plot))
@@ -53,6 +53,7 @@ data PlotView is Json {
   tree_age: Int,
   is_mature: Bool,
   neighbors: List<PlotId>,
+  unknown_neighbors: List<PlotId>,
   forests: List<Forest>,
   has_bid: Bool,
 }
@@ -69,6 +70,7 @@ fn list(_: Staff<Text>, id: Str) -> MapView {
     tree_age: row.tree_age,
     is_mature: row.is_mature(terms),
     neighbors: row.neighbors,
+    unknown_neighbors: state.unknown_neighbors(id, row),
     forests: row.forests,
     has_bid: state.bids.has((id, plot)),
   })

@@ -67,3 +67,34 @@ pub fn TestAuction.map(self) -> Reply { @fund.get("{@path}/plots") }
 pub fn TestAuction.bid(self, grower: TestClient, plot: Str, price: Int) -> Reply {
   grower.put("{@plot(plot)}/bid", json.object().put("price", price).finish())
 }
+
+pub fn TestAuction.close(self) -> Reply { @fund.post("{@path}/close", "") }
+
+pub fn TestAuction.corridor(self) -> Reply { @fund.get("{@path}/corridor") }
+
+// Each offer's plot and status, as in "a:signed b:open".
+pub fn TestAuction.offers(self) -> Text {
+  reply = @corridor()
+  offers = List.filled_by(reply.int_at("offers.size"), at => {
+    "{reply.text_at("offers.{at}.plot")}:{reply.text_at("offers.{at}.status")}"
+  })
+
+  offers.join(" ")
+}
+
+// Returns an auction that's ready to close, and its growers Ani and Budi. These are their prices:
+//
+//     first   | a 10 | b 11 | c 12 |  second     Ani
+//     forest  | d 20 | e 21 | f 22 |  forest     Budi
+pub fn valley(budget: Int) -> (TestAuction, TestClient, TestClient) {
+  (auction, ani, budi) = (open_auction(budget), sign_up("ani"), sign_up("budi"))
+  auction.enter("a", "ani", ["b", "d"], ["first"])
+  auction.enter("b", "ani", ["c", "e"])
+  auction.enter("c", "ani", ["f"], ["second"])
+  auction.enter("d", "budi", ["e"], ["first"])
+  auction.enter("e", "budi", ["f"])
+  auction.enter("f", "budi", [], ["second"])
+  for at, plot in ["a", "b", "c"] { expect auction.bid(ani, plot, 10 + at).status() == 204 }
+  for at, plot in ["d", "e", "f"] { expect auction.bid(budi, plot, 20 + at).status() == 204 }
+  (auction, ani, budi)
+}

@@ -34,6 +34,16 @@ pub type Stage =
   | over_budget(shortfall: Int)
   | no_chain
 
+pub fn Stage.label(self) -> Text {
+  match self {
+    :bidding => "bidding"
+    :closing => "closing"
+    :awarded(_, _) => "awarded"
+    :over_budget(_) => "over_budget"
+    :no_chain => "no_chain"
+  }
+}
+
 pub data Auction { terms: Terms, budget: Money, stage: Stage = :bidding }
 
 // The fund's code for a piece of land, which is the same in every auction. It has no capitals, so
@@ -94,6 +104,17 @@ pub State is store.Tables
 pub fn State.auction(self, id: Str) -> Auction { error.found(@auctions.get(id)) }
 
 pub fn State.is_bidding(self, id: Str) -> Bool { @auctions.get(id)?.stage is some(:bidding) }
+
+pub fn State.check_bidding(self, id: Str) {
+  if @auction(id).stage is not :bidding {
+    fail error.conflict("bidding has closed", code: "closed")
+  }
+}
+
+// The neighbors that a plot lists, but that haven't been entered.
+pub fn State.unknown_neighbors(self, id: Str, plot: Plot) -> List<PlotId> {
+  plot.neighbors.filter(code => not @plots.has((id, code)))
+}
 
 // Whether a contract for this plot has been signed, in any auction.
 pub fn State.is_under_contract(self, plot: Str) -> Bool {

@@ -1,0 +1,90 @@
+import tasks
+import server/scenarios
+import ./scenes { open_auction, sign_up, survey_json, valley, with_server }
+
+test "closing offers the cheapest chain what its growers asked" with scenarios {
+  with_server(() => {
+    (auction, ani, budi) = valley(60)
+    expect auction.close().status() == 204
+    corridor = auction.corridor()
+    expect corridor.text_at("stage") == "awarded" and corridor.json_at("chain") == `["a","b","c"]`
+    expect corridor.int_at("width") == 1 and corridor.int_at("committed") == 33
+    expect auction.offers() == "a:open b:open c:open"
+    expect ani.get("/my/plots").json_at("plots.1.offer") == `{"status":"open","amount":11}`
+    expect not budi.get("/my/plots").contains("offer")
+  })
+}
+
+test "spare money widens the corridor" with scenarios {
+  with_server(() => {
+    (budget, width, offers) = each(
+      (95, 1, "a:open b:open c:open d:open e:open"),
+      (96, 2, "a:open b:open c:open d:open e:open f:open"),
+    )
+
+    auction = valley(budget).0
+    _ = auction.close()
+    expect auction.offers() == offers and auction.corridor().int_at("width") == width
+  })
+}
+
+test "no offer is made if the budget is a rupiah short" with scenarios {
+  with_server(() => {
+    auction = valley(32).0
+    _ = auction.close()
+    corridor = auction.corridor()
+    expect corridor.text_at("stage") == "over_budget" and corridor.int_at("shortfall") == 1
+    expect auction.offers() == ""
+  })
+}
+
+test "closing is final" with scenarios {
+  with_server(() => {
+    (auction, ani, _) = valley(60)
+    _ = auction.close()
+    refusals = [
+      auction.close(),
+      auction.bid(ani, "a", 50),
+      ani.delete("{auction.plot("a")}/bid"),
+      auction.fund.put(auction.plot("g"), survey_json("ani", [])),
+      auction.fund.delete(auction.plot("a")),
+    ]
+
+    expect refusals.all(reply => reply.status() == 409 and reply.text_at("error") == "closed")
+  })
+}
+
+test "an unfinished map can't be closed" with scenarios {
+  with_server(() => {
+    (auction, _) = (open_auction(60), sign_up("ani"))
+    auction.enter("a", "ani", ["typo"], ["first"])
+    expect auction.close().text_at("error") == "unknown_neighbor"
+    expect auction.map().json_at("plots.0.unknown_neighbors") == `["typo"]`
+
+    auction.enter("a", "ani", [], ["first"])
+    expect auction.close().text_at("error") == "untouched_forest"
+    expect auction.corridor().text_at("stage") == "bidding"
+  })
+}
+
+test "a bid that races the closing is either honored or refused" with scenarios {
+  with_server(() => {
+    (auction, ani, _) = valley(60)
+    statuses = simulate(only: [], () => tasks.map_index(2, task => {
+      if task == 0 { auction.close().status() } else { auction.bid(ani, "a", 15).status() }
+    }))
+
+    expect statuses == [204, 204] or statuses == [204, 409]
+    expect auction.corridor().int_at("offers.0.amount") == if statuses[1] == 204 { 15 } else { 10 }
+  })
+}
+
+test "whatever fails during closing, sending it again finishes the job" with scenarios {
+  with_server(() => {
+    auction = valley(60).0
+    fund = auction.fund.with_header("idempotency-key", "close")
+    _ = simulate(() => fund.post("{auction.path}/close", ""))
+    expect fund.post("{auction.path}/close", "").status() == 204
+    expect auction.offers() == "a:open b:open c:open"
+  })
+}

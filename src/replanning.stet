@@ -1,0 +1,48 @@
+// Saves a change together with the new plan that it calls for.
+import error
+import server/http { Request, Response }
+import server/saved_state
+import ./market { Decision }
+import ./state { database, State }
+
+// The options for a route that calls `write`.
+pub const slow = http.Options { time_limit: 120s }
+
+const out_of_date = 412
+
+// Makes `change` and plans the auction again, in one transaction, and responds with 204.
+//
+// Every other writer would wait for a plan that was made inside the transaction. So it's made
+// first, on a copy, and made again if something that it depends on has changed in the meantime.
+// Each repeat follows an answer to an offer or an act of staff, so nobody can keep that up.
+pub fn write(
+  request: Request,
+  caller: any saved_state.Author,
+  id: Str,
+  change: pure fn(edit State) fails error.Error,
+) -> Response {
+  loop {
+    decision = database.read(request, state => decide_after(state, id, change))
+    response = database.write(request, caller, (state, tx) => {
+      change(edit state)
+      if decision is some(made) and market.carry_out(edit state, id, made) {
+        return http.empty(204)
+      }
+
+      tx.rollback()
+      http.empty(out_of_date)
+    })
+
+    if response.status != out_of_date { return response }
+  }
+}
+
+// Returns none if the change is refused. It's left to the write to say so, since only that knows
+// whether the request repeats one that has already succeeded.
+fn decide_after(state: State, id: Str, change: pure fn(edit State) fails error.Error) -> Decision? {
+  var changed = copy state
+
+  // allow(lost-edit): this is a dry run
+  change(edit changed) catch _ { return none }
+  market.decide(changed, id)
+}
