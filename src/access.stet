@@ -2,14 +2,13 @@
 import error
 import server/http { SignedIn, Staff }
 import server/private_rows { Private }
-import server/saved_state { Tx }
 import ./state { Offer, PlotKey, Price, State }
 
 // Someone else's plot gets 404, as if it didn't exist.
-pub fn check_own_plot(state: State, tx: Tx, key: PlotKey) {
-  claim succeeds == (state.plots.row(key) is some(plot) and plot.grower == tx.user_id)
+pub fn check_own_plot(state: State, caller: SignedIn<Text>, key: PlotKey) {
+  claim succeeds == (state.plots.row(key) is some(plot) and plot.grower == caller.id)
 
-  if error.found(state.plots.get(key)).grower != tx.user_id { fail error.not_found() }
+  if error.found(state.plots.get(key)).grower != caller.id { fail error.not_found() }
 }
 
 pub fn own_price(caller: SignedIn<Text>, sealed: Private<Price>) -> Price? {

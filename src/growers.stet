@@ -55,7 +55,7 @@ fn place_bid(
   bid: NewBid,
 ) -> Response {
   database.write(request, caller, (state, tx) => {
-    access.check_own_plot(state, tx, (id, plot))
+    access.check_own_plot(state, caller, (id, plot))
     state.check_bidding(id)
     state.bids.put((id, plot), Private(tx.user_id, bid.price))
     http.empty(204)
@@ -63,8 +63,8 @@ fn place_bid(
 }
 
 fn withdraw_bid(caller: SignedIn<Text>, request: Request, id: Str, plot: PlotId) -> Response {
-  database.write(request, caller, (state, tx) => {
-    access.check_own_plot(state, tx, (id, plot))
+  database.write(request, caller, (state, _) => {
+    access.check_own_plot(state, caller, (id, plot))
     state.check_bidding(id)
     if not state.bids.has((id, plot)) { fail error.not_found() }
     state.bids.remove((id, plot))

@@ -15,6 +15,7 @@ import ./auctions
 import ./closing
 import ./growers
 import ./market
+import ./offers
 import ./plots
 import ./state { database, staff_role }
 
@@ -32,6 +33,7 @@ fn add_routes(edit router: http.Router<Text>) {
   auctions.add_routes(edit router)
   closing.add_routes(edit router)
   growers.add_routes(edit router)
+  offers.add_routes(edit router)
   plots.add_routes(edit router)
   router.health("/healthz", () => true)
 }

@@ -4,10 +4,22 @@ import server/request_search
 import server/scenarios
 import ./scenes { log_in, open_auction, sign_up, with_server }
 
+// Gives the grower bids in two auctions. One has closed, and has both open and settled offers.
 fn set_up_grower(name: Str) -> Customer {
-  (auction, grower, spare) = (open_auction(100), sign_up(name), log_in(name))
-  auction.enter("{name}-1", name, [], ["first", "second"])
-  _ = auction.bid(grower, "{name}-1", 60)
+  (grower, spare) = (sign_up(name), log_in(name))
+  (auction, closed) = (open_auction(100), open_auction(100))
+  auction.enter("{name}-new", name, [], ["first", "second"])
+  _ = auction.bid(grower, "{name}-new", 60)
+
+  for plot in 0..5 {
+    closed.enter("{name}-{plot}", name, [], ["first", "second"])
+    _ = closed.bid(grower, "{name}-{plot}", 20)
+  }
+
+  _ = closed.close()
+  _ = closed.settle(grower, "{name}-0", "sign")
+  _ = closed.settle(grower, "{name}-1", "decline")
+  _ = closed.settle(closed.fund, "{name}-2", "lapse")
 
   Customer {
     people: [grower],
@@ -15,6 +27,7 @@ fn set_up_grower(name: Str) -> Customer {
     leavers: [(spare, spare.new_request("POST", "/logout", ""))],
     staff_only: [
       "POST /auctions",
+      "POST /auctions/:id/plots/:plot/lapse",
       "POST /auctions/:id/close",
       "GET /auctions/:id/corridor",
       "GET /auctions/:id/plots",

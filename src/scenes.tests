@@ -70,6 +70,11 @@ pub fn TestAuction.bid(self, grower: TestClient, plot: Str, price: Int) -> Reply
 
 pub fn TestAuction.close(self) -> Reply { @fund.post("{@path}/close", "") }
 
+// `verb` is "sign", "decline" or "lapse".
+pub fn TestAuction.settle(self, client: TestClient, plot: Str, verb: Str) -> Reply {
+  client.post("{@plot(plot)}/{verb}", "")
+}
+
 pub fn TestAuction.corridor(self) -> Reply { @fund.get("{@path}/corridor") }
 
 // Each offer's plot and status, as in "a:signed b:open".

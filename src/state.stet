@@ -161,6 +161,15 @@ pub State is saved_state.Stored {
     contracts_stand = offers.all_old_rows(before.offers, offer => offer.status is not :signed)
     tx.guard_rule("a signed contract never changes", contracts_stand)
 
+    own_signature = offers.all_new_values(
+      before.offers,
+      offer => offer,
+      offer => {
+        offer.status is not :signed or offer.amount.owner == tx.user_id
+      },
+    )
+    tx.guard_rule("nobody signs for someone else", own_signature)
+
     for id in changed_auctions(before, after) {
       auction = auctions.get(id) else continue
       live = offers.all().under(id).values().filter(offer => offer.is_live())

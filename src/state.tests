@@ -92,6 +92,14 @@ test "a signed contract never changes" {
   expect not is_allowed(awarded(), state => set_offer(edit state, "a", :open))
 }
 
+test "nobody signs for someone else" {
+  var before = awarded()
+  before.offers.put(("x", "b"), Offer { amount: sealed("budi", 10), status: :open })
+  expect not is_allowed(before, state => {
+    _ = state.offers.update(("x", "b"), offer => offer.status = :signed)
+  })
+}
+
 test "offers and contracts are within the budget" {
   for budget in [Money(29), 30] {
     is_kept = is_allowed(awarded(), state => {

@@ -1,0 +1,43 @@
+// The routes that settle an open offer.
+import error
+import server/http { Request, Response, SignedIn, Staff }
+import server/verbs { Verbs }
+import ./access
+import ./replanning
+import ./state { database, PlotId, PlotKey, State, Status }
+
+pub fn add_routes(edit router: http.Router<Text>) {
+  router.write("POST /auctions/:id/plots/:plot/sign", sign)
+  router.with(replanning.slow, group => {
+    group.write("POST /auctions/:id/plots/:plot/decline", decline)
+    group.write("POST /auctions/:id/plots/:plot/lapse", lapse)
+  })
+}
+
+fn sign(caller: SignedIn<Text>, request: Request, id: Str, plot: PlotId) -> Response {
+  database.write(request, caller, (state, _) => {
+    access.check_own_plot(state, caller, (id, plot))
+    settle(edit state, (id, plot), :signed)
+    http.empty(204)
+  })
+}
+
+fn decline(caller: SignedIn<Text>, request: Request, id: Str, plot: PlotId) -> Response {
+  replanning.write(request, caller, id, state => {
+    access.check_own_plot(state, caller, (id, plot))
+    settle(edit state, (id, plot), :declined)
+  })
+}
+
+// Without this, a grower who never answers would hold up the corridor for ever.
+fn lapse(staff: Staff<Text>, request: Request, id: Str, plot: PlotId) -> Response {
+  replanning.write(request, staff, id, state => settle(edit state, (id, plot), :lapsed))
+}
+
+fn settle(edit state: State, key: PlotKey, status: Status) {
+  if error.found(state.offers.get(key)).status is not :open {
+    fail error.conflict("the offer is no longer open", code: "not_open")
+  }
+
+  _ = state.offers.update(key, offer => offer.status = status)
+}
