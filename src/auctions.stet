@@ -4,9 +4,13 @@ import json { Json }
 import time
 import server/http { Created, Reply, Request, Response, Staff }
 import server/verbs { Verbs }
+import ./replanning
 import ./state { Auction, database, Money, Name, Terms, Years }
 
-pub fn add_routes(edit router: http.Router<Text>) { router.write("POST /auctions", create) }
+pub fn add_routes(edit router: http.Router<Text>) {
+  router.write("POST /auctions", create)
+  router.with(replanning.slow, group => group.write("PUT /auctions/:id/budget", set_budget))
+}
 
 data NewAuction is Json {
   first_forest: Name,
@@ -40,5 +44,31 @@ fn create(staff: Staff<Text>, request: Request, new: NewAuction) -> Response {
     auction = Auction { terms, budget }
     state.auctions.insert(id, auction)
     Created(notice(id, auction)).respond()
+  })
+}
+
+data NewBudget is Json { budget: Money }
+
+// After closing, this is how staff try again for a corridor that couldn't be had.
+fn set_budget(staff: Staff<Text>, request: Request, id: Str, new: NewBudget) -> Response {
+  if database.state().is_bidding(id) {
+    return database.write(request, staff, (state, _) => {
+      state.check_bidding(id)
+      _ = state.auctions.update(id, auction => auction.budget = new.budget)
+      http.empty(204)
+    })
+  }
+
+  replanning.write(request, staff, id, state => {
+    Auction { stage, budget, .. } = state.auction(id)
+    if stage is :awarded(_, _) {
+      fail error.conflict("the corridor has been awarded", code: "awarded")
+    }
+
+    if new.budget < budget {
+      fail error.conflict("a budget can't be cut after closing", code: "closed")
+    }
+
+    _ = state.auctions.update(id, auction => auction.budget = new.budget)
   })
 }

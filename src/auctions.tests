@@ -1,5 +1,5 @@
 import server/scenarios
-import ./scenes { auction_json, log_in, sign_up, with_server }
+import ./scenes { auction_json, log_in, sign_up, valley, with_server }
 
 test "only staff open an auction, and only on sound terms" with scenarios {
   with_server(() => {
@@ -8,5 +8,33 @@ test "only staff open an auction, and only on sound terms" with scenarios {
     expect fund.post("/auctions", auction_json(-1)).status() == 400
     expect fund.post("/auctions", auction_json(100, "2020-01-01")).status() == 400
     expect sign_up("ani").post("/auctions", auction_json(100)).status() == 403
+  })
+}
+
+test "a larger budget finishes a corridor that a decline had broken" with scenarios {
+  with_server(() => {
+    (auction, ani, _) = valley(500)
+    expect auction.set_budget(60).status() == 204
+    _ = auction.close()
+    expect auction.set_budget(99).text_at("error") == "awarded"
+
+    _ = auction.settle(ani, "a", "sign")
+    _ = auction.settle(ani, "b", "decline")
+    expect auction.set_budget(59).text_at("error") == "closed"
+    expect auction.set_budget(72).status() == 204 and auction.corridor().int_at("shortfall") == 1
+    expect auction.set_budget(73).status() == 204
+    expect auction.offers() == "a:signed b:declined c:withdrawn d:open e:open f:open"
+  })
+}
+
+test "a withdrawn offer is made again if a later plan needs it" with scenarios {
+  with_server(() => {
+    (auction, ani, _) = valley(40)
+    _ = auction.close()
+    _ = auction.settle(ani, "a", "sign")
+    _ = auction.settle(ani, "c", "decline")
+    expect auction.offers() == "a:signed b:withdrawn c:declined"
+    _ = auction.set_budget(64)
+    expect auction.offers() == "a:signed b:open c:declined e:open f:open"
   })
 }

@@ -27,6 +27,7 @@ fn set_up_grower(name: Str) -> Customer {
     leavers: [(spare, spare.new_request("POST", "/logout", ""))],
     staff_only: [
       "POST /auctions",
+      "PUT /auctions/:id/budget",
       "POST /auctions/:id/plots/:plot/lapse",
       "POST /auctions/:id/close",
       "GET /auctions/:id/corridor",

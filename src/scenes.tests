@@ -68,6 +68,10 @@ pub fn TestAuction.bid(self, grower: TestClient, plot: Str, price: Int) -> Reply
   grower.put("{@plot(plot)}/bid", json.object().put("price", price).finish())
 }
 
+pub fn TestAuction.set_budget(self, budget: Int) -> Reply {
+  @fund.put("{@path}/budget", json.object().put("budget", budget).finish())
+}
+
 pub fn TestAuction.close(self) -> Reply { @fund.post("{@path}/close", "") }
 
 // `verb` is "sign", "decline" or "lapse".
