@@ -2,12 +2,15 @@
 import error
 import json { Json }
 import time
-import server/http { Created, Reply, Request, Response, Staff }
+import server/http { Created, Reply, Request, Response, SignedIn, Staff }
 import server/verbs { Verbs }
+import ./paging { Wanted }
 import ./replanning
 import ./state { Auction, database, Money, Name, Terms, Years }
 
 pub fn add_routes(edit router: http.Router<Text>) {
+  router.read("GET /auctions", list)
+  router.read("GET /auctions/:id", show)
   router.write("POST /auctions", create)
   router.with(replanning.slow, group => group.write("PUT /auctions/:id/budget", set_budget))
 }
@@ -20,19 +23,41 @@ data NewAuction is Json {
   budget: Money,
 }
 
-// What every member may know of an auction. The budget is left out, since it would guide bids.
+// What every member may know of an auction. The budget and the outcome are left out, since
+// together they'd say something of other growers' prices.
 data Notice is Json {
   id: Text,
   first_forest: Text,
   second_forest: Text,
   mature_age: Int,
   uncut_until: time.Date,
+  takes_bids: Bool,
 }
 
 fn notice(id: Str, auction: Auction) -> Notice {
   Terms { first_forest, second_forest, mature_age, uncut_until } = auction.terms
-  Notice { id, first_forest, second_forest, mature_age, uncut_until }
+  Notice {
+    id,
+    first_forest,
+    second_forest,
+    mature_age,
+    uncut_until,
+    takes_bids: auction.stage is :bidding,
+  }
 }
+
+data Notices is Json { auctions: List<Notice>, next: Text? }
+
+fn list(_: SignedIn<Text>, request: Request, wanted: Wanted) -> Notices {
+  database.read(request, state => {
+    page = state.auctions.all()
+      .reversed()
+      .page(wanted.from, wanted.limit, (id, auction) => notice(id, auction))
+    Notices { auctions: page.items, next: page.next }
+  })
+}
+
+fn show(_: SignedIn<Text>, id: Str) -> Notice { notice(id, database.state().auction(id)) }
 
 fn create(staff: Staff<Text>, request: Request, new: NewAuction) -> Response {
   database.write(request, staff, (state, tx) => {

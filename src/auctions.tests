@@ -38,3 +38,18 @@ test "a withdrawn offer is made again if a later plan needs it" with scenarios {
     expect auction.offers() == "a:signed b:open c:declined e:open f:open"
   })
 }
+
+test "growers see each auction's terms, newest first, but not its budget" with scenarios {
+  with_server(() => {
+    (auction, ani, _) = valley(60)
+    _ = auction.close()
+    _ = auction.fund.post("/auctions", auction_json(100, "2050-06-30"))
+
+    first = ani.get("/auctions?limit=1")
+    expect first.text_at("auctions.0.uncut_until") == "2050-06-30"
+    expect first.json_at("auctions.0.takes_bids") == "true" and not first.contains("budget")
+    second = ani.get("/auctions?limit=1&from={first.text_at("next")}")
+    expect second.json_at("auctions.0.takes_bids") == "false"
+    expect second.json_at("auctions.0") == ani.get(auction.path).body
+  })
+}

@@ -39,7 +39,10 @@ fn set_up_grower(name: Str) -> Customer {
 
 test "each route keeps growers apart" with scenarios {
   set_time_limit(5m)
-  access_test.run(with_server, set_up_grower)
+  access_test.run(with_server, set_up_grower, [
+    :shared("GET /auctions"),
+    :shared("GET /auctions/:id"),
+  ])
 }
 
 test "no sequence of requests breaks a rule" (seed: request_search.Seed) with scenarios {
