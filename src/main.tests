@@ -1,8 +1,9 @@
 // Tests of the whole server, which find each route by themselves.
 import server/access_test { Customer }
 import server/request_search
-import server/scenarios
-import ./scenes { log_in, open_auction, sign_up, with_server }
+import server/scenarios { anonymous }
+import server/two_worlds
+import ./scenes { log_in, open_auction, sign_up, valley, with_server }
 
 // Gives the grower bids in two auctions. One has closed, and has both open and settled offers.
 fn set_up_grower(name: Str) -> Customer {
@@ -47,4 +48,20 @@ test "each route keeps growers apart" with scenarios {
 
 test "no sequence of requests breaks a rule" (seed: request_search.Seed) with scenarios {
   request_search.run(with_server, seed, set_up_grower)
+}
+
+// Budi asks a different price in each of two worlds. Ani tries every route in both.
+test "a grower can't tell what another asked, before closing or after losing" with scenarios {
+  (budget, closes) = each((60, false), (60, true), (5, true))
+  two_worlds.run(with_server, worlds => {
+    (auction, ani, budi) = valley(budget)
+    _ = worlds.secretly_either(
+      owner: budi,
+      outsiders: [ani, anonymous()],
+      () => auction.bid(budi, "e", 21),
+      () => auction.bid(budi, "e", 900),
+    )
+
+    if closes { _ = auction.close() }
+  })
 }
