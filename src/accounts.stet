@@ -1,11 +1,14 @@
-// Signing up, and logging in and out.
+// Signing up, logging in and out, and appointing staff.
+import error
 import server/http { Anyone, NoLimit, Request, Response, SignedIn }
 import server/members
-import server/verbs { Verbs }
-import ./state { database }
+import server/verbs { HasRole, Verbs }
+import ./state { admin_role, database, grower_role, staff_role }
 
 pub fn add_routes(edit router: http.Router<Text>) {
   router.write("POST /logout", log_out)
+  router.write("PUT /staff/:name", appoint)
+  router.write("DELETE /staff/:name", dismiss)
 
   // These hash a password, so they get a longer time limit.
   router.with(members.slow, group => {
@@ -25,6 +28,29 @@ fn log_in(_: Anyone<NoLimit>, request: Request) -> Response {
 
 fn log_out(caller: SignedIn<Text>, request: Request) -> Response {
   members.log_out(request, caller, database)
+}
+
+fn appoint(admin: HasRole<Text, admin_role>, request: Request, name: Str) -> Response {
+  set_role(admin, request, name, staff_role)
+}
+
+fn dismiss(admin: HasRole<Text, admin_role>, request: Request, name: Str) -> Response {
+  set_role(admin, request, name, grower_role)
+}
+
+fn set_role(admin: HasRole<Text, admin_role>, request: Request, name: Str, role: Int) -> Response {
+  database.write(request, admin.caller, (state, tx) => {
+    member = error.found(tx.members.by_name(name))
+    if member.role >= admin_role { fail error.conflict("that's an admin", code: "admin") }
+
+    // Staff see other growers' offers.
+    if role >= staff_role and state.plots.count_by(it => it.grower, member.id) > 0 {
+      fail error.conflict("staff can't be growers", code: "grower_is_staff")
+    }
+
+    members.set_role(edit tx, member.id, role, members.allowed_by_app(), database)
+    http.empty(204)
+  })
 }
 
 pub fn name_of(all: members.Members, id: Str) -> Text {

@@ -17,7 +17,7 @@ import ./growers
 import ./market
 import ./offers
 import ./plots
-import ./state { database, staff_role }
+import ./state { admin_role, database, staff_role }
 
 // These are the only functions that can open a sealed price.
 claim never uses private_rows.read_as except [
@@ -52,7 +52,7 @@ pub fn main() {
   // Check the settings first, since opening the data may upgrade it, and that can't be undone.
   http_config.validate(host)
   with saved_state.Store = database.open() {
-    members.add_admin_from_env("ADMIN_NAME", "ADMIN_PASSWORD", database, role: staff_role)
+    members.add_admin_from_env("ADMIN_NAME", "ADMIN_PASSWORD", database, role: admin_role)
     cores.each(config.core_count(port), _ => {
       http.serve(
         host,

@@ -27,6 +27,7 @@ fn set_up_grower(name: Str) -> Customer {
     staff: [auction.fund],
     leavers: [(spare, spare.new_request("POST", "/logout", ""))],
     staff_only: [
+      "/staff/*",
       "POST /auctions",
       "PUT /auctions/:id/budget",
       "POST /auctions/:id/plots/:plot/lapse",

@@ -5,7 +5,10 @@ import server/private_rows { Private }
 import server/saved_state { Tx }
 import server/store
 
+// Anyone who signs up is a grower. An admin is staff, and also appoints staff.
+pub const grower_role = 0
 pub const staff_role = 1
+pub const admin_role = 2
 
 // The most plots in one auction. It keeps the slowest plan to some seconds.
 pub const max_plots = 2_000
