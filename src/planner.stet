@@ -1,7 +1,7 @@
 // Decides which plots to buy: the cheapest chain, and then whatever widens it.
 import ./basket { Basket }
 import ./chains
-import ./land { Site }
+import ./land { cost_of, is_chain, Site }
 import ./lanes { Lanes, width }
 
 // `bought` has the chain's plots and those that widen it, apart from any that were already held.
@@ -11,6 +11,27 @@ pub type Plan = corridor(Corridor) | too_dear(cost: Int) | no_chain
 
 pub fn plan(land: [Site], money: Int) -> Plan {
   require money >= 0
+
+  // A corridor has a whole chain, fits the money, and pays for no plot twice.
+  claim if result is :corridor(Corridor { chain, bought, .. }) {
+    is_chain(land, chain)
+      and (every plot in chain { land[plot].price == 0 or bought.has(plot) })
+      and cost_of(land, bought) <= money
+      and every plot in bought {
+        land[plot].price > 0 and bought.count(each => each == plot) == 1
+      }
+  }
+
+  // No chain is cheaper, and none that the money covers is overlooked.
+  claim every other: List<Int> {
+    if is_chain(land, other) {
+      match result {
+        :corridor(corridor) => cost_of(land, corridor.chain) <= cost_of(land, other)
+        :too_dear(cost) => money < cost <= cost_of(land, other)
+        :no_chain => false
+      }
+    }
+  }
 
   chain = chains.cheapest(land) else return :no_chain
   if chain.cost > money { return :too_dear(chain.cost) }
@@ -25,6 +46,8 @@ pub fn plan(land: [Site], money: Int) -> Plan {
 // only they make the corridor wider from end to end. The pinch points that are left can't be
 // helped, so the next round looks past them to the next narrowest parts.
 fn widen(edit basket: Basket) {
+  claim basket.grew_from(old basket)
+
   var lanes = Lanes(basket.land)
   while basket.can_afford_more() and not lanes.is_shared_throughout() {
     while lanes.cheapest_addition(basket) is some(way) {
@@ -39,6 +62,8 @@ fn widen(edit basket: Basket) {
 
 // Buys a way around each pinch point that it can, beginning with the cheapest.
 fn buy_detours(lanes: Lanes, edit basket: Basket) {
+  claim basket.grew_from(old basket)
+
   quotes = lanes.pinch_points(basket).filter_map(plot => {
     lanes.cheapest_detour(basket, plot).map(way => (way.cost, plot))
   })

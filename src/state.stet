@@ -65,6 +65,8 @@ pub type Neighbors = List<PlotId> where it.size <= 16
 // if either lists the other.
 pub data Plot { grower: Text, tree_age: Years, neighbors: Neighbors, forests: Forests }
 
+fn Plot.lists(self, code: Str) -> Bool { @neighbors.any(neighbor => neighbor[..] == code) }
+
 pub fn Plot.is_mature(self, terms: Terms) -> Bool { @tree_age >= terms.mature_age }
 
 // An auction's id, and a plot's.
@@ -221,7 +223,7 @@ fn State.is_corridor(self, id: Str, terms: Terms, chain: [Text]) -> Bool {
   for at, code in chain {
     plot = @plots.get((id, code)) else return false
     is_held = @is_under_contract(code) or @offers.get((id, code))?.status == Status.open
-    is_joined = at == 0 or plot.neighbors.has(chain[at - 1]) or plots[at - 1].neighbors.has(code)
+    is_joined = at == 0 or plot.lists(chain[at - 1]) or plots[at - 1].lists(code)
     if not (plot.is_mature(terms) and is_held and is_joined) { return false }
     plots.push(plot)
   }
