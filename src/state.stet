@@ -140,10 +140,12 @@ pub State is saved_state.Stored {
       earlier is none or earlier?.terms == later?.terms
     })
 
-    tx.guard_rule("an auction's terms never change", terms_stand)
+    kept_terms_stand = tx.keeps_rule("an auction's terms never change", terms_stand)
+    proved require kept_terms_stand
 
     own_bids = bids.all_new_values(before.bids, bid => bid, bid => bid.owner == tx.user_id)
-    tx.guard_rule("nobody names a price for someone else", own_bids)
+    kept_own_bids = tx.keeps_rule("nobody names a price for someone else", own_bids)
+    proved require kept_own_bids
 
     bids_fit = bids.all_changes(before.bids, (key, _, _) => after.bid_fits_plot(key))
       and plots.all_changes(before.plots, (key, _, _) => after.bid_fits_plot(key))
@@ -155,44 +157,48 @@ pub State is saved_state.Stored {
         earlier is none or before.is_bidding(id) or not after.is_bidding(id)
       })
 
-    tx.guard_rule("plots and bids never change after closing", closing_is_final)
+    kept_closing_is_final =
+      tx.keeps_rule("plots and bids never change after closing", closing_is_final)
+    proved require kept_closing_is_final
 
     as_asked = offers.all_changes(before.offers, (key, earlier, later) => {
       later is some(offer) and (earlier?.amount == offer.amount or bids.get(key) == offer.amount)
     })
 
-    tx.guard_rule("an offer is for the price that its grower asked", as_asked)
+    kept_as_asked = tx.keeps_rule("an offer is for the price that its grower asked", as_asked)
+    proved require kept_as_asked
 
     contracts_stand = offers.all_old_rows(before.offers, offer => offer.status is not :signed)
     tx.guard_rule("a signed contract never changes", contracts_stand)
 
-    own_signature = offers.all_new_values(
-      before.offers,
-      offer => offer,
-      offer => {
-        offer.status is not :signed or offer.amount.owner == tx.user_id
-      },
-    )
+    own_signature = offers.all_changes(before.offers, (_, _, later) => {
+      later?.status != Status.signed or later?.amount.owner == tx.user_id
+    })
+
     tx.guard_rule("nobody signs for someone else", own_signature)
 
-    for id in changed_auctions(before, after) {
-      auction = auctions.get(id) else continue
-      live = offers.all().under(id).values().filter(offer => offer.is_live())
-      cost = live.sum(offer => {
-        reader = private_rows.read_as(offer.amount.owner)
-        Int(offer.amount.read(reader) else panic("a price's owner can read it"))
-      })
+    changed = changed_auctions(before, after)
+    within_budget = changed.all(id => after.is_within_budget(id, sealed => {
+      sealed.read(private_rows.read_as(sealed.owner)) else panic("a price's owner can read it")
+    }))
 
-      tx.guard_rule("offers and contracts are within the budget", cost <= auction.budget)
+    tx.guard_rule("offers and contracts are within the budget", within_budget)
 
-      is_complete = match auction.stage {
-        :awarded(chain, _) => after.is_corridor(id, auction.terms, chain)
-        else => live.all(offer => offer.status is :signed)
-      }
-
-      tx.guard_rule("offers are only open for a complete corridor", is_complete)
-    }
+    are_complete = changed.all(id => after.offers_are_complete(id))
+    tx.guard_rule("offers are only open for a complete corridor", are_complete)
   }
+}
+
+fn State.is_within_budget(self, id: Str, unseal: fn(Private<Price>) -> Price) -> Bool {
+  auction = @auctions.get(id) else return false
+  live = @offers.all().under(id).values().filter(offer => offer.is_live())
+  live.sum(offer => Int(unseal(offer.amount))) <= auction.budget
+}
+
+fn State.offers_are_complete(self, id: Str) -> Bool {
+  auction = @auctions.get(id) else return false
+  if auction.stage is :awarded(chain, _) { return @is_corridor(id, auction.terms, chain) }
+  @offers.all().under(id).values().all(offer => offer.status is not :open)
 }
 
 fn State.bid_fits_plot(self, key: PlotKey) -> Bool {
