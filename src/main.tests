@@ -22,6 +22,10 @@ fn set_up_grower(name: Str) -> Customer {
   _ = closed.settle(grower, "{name}-1", "decline")
   _ = closed.settle(closed.fund, "{name}-2", "lapse")
 
+  _ = sign_up("{name}-clerk")
+  _ = auction.fund.put("/staff/{name}-clerk", "")
+  _ = auction.fund.delete("/staff/{name}-clerk")
+
   Customer {
     people: [grower],
     staff: [auction.fund],
@@ -48,11 +52,13 @@ test "each route keeps growers apart" with scenarios {
 }
 
 test "no sequence of requests breaks a rule" (seed: request_search.Seed) with scenarios {
+  set_time_limit(5m)
   request_search.run(with_server, seed, set_up_grower)
 }
 
 // Budi asks a different price in each of two worlds. Ani tries every route in both.
 test "a grower can't tell what another asked, before closing or after losing" with scenarios {
+  set_time_limit(5m)
   (budget, closes) = each((60, false), (60, true), (5, true))
   two_worlds.run(with_server, worlds => {
     (auction, ani, budi) = valley(budget)
@@ -64,5 +70,7 @@ test "a grower can't tell what another asked, before closing or after losing" wi
     )
 
     if closes { _ = auction.close() }
+    for outsider in [ani, anonymous()] { _ = outsider.delete("{auction.plot("e")}/bid") }
+    _ = ani.delete("{auction.plot("a")}/bid")
   })
 }
