@@ -1,0 +1,127 @@
+// Runs an auction of the most plots through the built server, and kills the server partway.
+//
+// The map is a wedge that grows from one plot at the first forest. That's the slowest shape that we
+// know of, since each column is the narrowest part in its turn.
+import exec
+import json { Json }
+import settings
+import tasks
+import web
+
+const plot_count = 2_000
+const top_price = 4_000_000_000
+const password = "a long password"
+
+data Survey is Json { grower: Text, tree_age: Int, neighbors: List<Text>, forests: List<Text> }
+data Offer is Json { plot: Text, status: Text }
+data Corridor is Json { budget: Int, committed: Int, chain: List<Text>, offers: List<Offer> }
+
+// Starts the server, and waits until it says that it's ready.
+fn start() -> exec.Child {
+  program = settings.program("PROGRAM") else panic("PROGRAM isn't set")
+  options = exec.Start {
+    output: :pipe,
+    settings: [
+      exec.EnvVar { name: "ADMIN_NAME", value: "fund" },
+      exec.EnvVar { name: "ADMIN_PASSWORD", value: password },
+    ],
+    overrides: exec.any_environment(),
+  }
+
+  :started(server) = exec.start(program, options) else panic("the server didn't start")
+  if Exec.stream(server, :output)?.next() is none { panic("the server didn't start") }
+  server
+}
+
+fn signed_in(route: Url, name: Str) -> web.Client {
+  url = settings.url("URL") else panic("URL isn't set")
+  var client = web.Client { site: web.site(url), timeout: 120s }
+  login = json.object().put("name", name).put("password", password).finish()
+  token = client.post(route, :json(login)).json().at("token").text()
+  client.auth = web.bearer_from_secret(token, url)
+  client
+}
+
+fn put(client: web.Client, path: Url, body: json.Whole) {
+  _ = client.request(path, web.Request { method: "PUT", body: :json(body) })
+}
+
+// A plot's id, at the greatest length.
+fn code(cell: (Int, Int)) -> Text { "{cell.0}.{cell.1}".pad_start(64, 'p') }
+
+fn enter_wedge(fund: web.Client, grower: web.Client, id: Str) {
+  var cells = List<(Int, Int)>()
+  for x in 0..plot_count {
+    for y in 0..=x {
+      if cells.size < plot_count { cells.push((x, y)) }
+    }
+  }
+
+  last_column = cells[plot_count - 1].0
+  _ = tasks.map_index(plot_count, 16, at => {
+    (x, y) = cells[at]
+    nearby = cells[..at].filter(((a, b)) => x - a <= 2 and (y - b).abs() <= 3)
+    forests: List<Text> = if x == 0 {
+      ["first"]
+    } else if x == last_column {
+      ["second"]
+    } else {
+      []
+    }
+
+    survey = Survey {
+      grower: "ani",
+      tree_age: 30,
+      neighbors: nearby.last_items(16).map(code),
+      forests,
+    }
+
+    put(fund, "/auctions/{id}/plots/{code((x, y))}", json.encode(survey))
+
+    price = top_price - (at * 7_919 % 3_001) * 1_000_000
+    put(
+      grower,
+      "/auctions/{id}/plots/{code((x, y))}/bid",
+      json.object().put("price", price).finish(),
+    )
+  })
+}
+
+fn main() {
+  var server = start()
+  (fund, ani) = (signed_in("/login", "fund"), signed_in("/join", "ani"))
+  terms = json.object()
+    .put("first_forest", "Baluran")
+    .put("second_forest", "Ijen")
+    .put("mature_age", 20)
+    .put("uncut_until", "2999-01-01")
+    .put("budget", plot_count * top_price / 2)
+    .finish()
+  id = fund.post("/auctions", :json(terms)).json().at("id").text()
+  enter_wedge(fund, ani, id)
+
+  extra = json.encode(Survey { grower: "ani", tree_age: 30, neighbors: [], forests: [] })
+  refusal =
+    fund.send("/auctions/{id}/plots/extra", web.Request { method: "PUT", body: :json(extra) })
+  if refusal.status() != 409 { panic("a plot over the limit wasn't refused") }
+
+  began = Clock.monotonic()
+  _ = fund.post("/auctions/{id}/close", :empty)
+  Console.print("closing took {Clock.monotonic() - began}")
+
+  chain = fund.get_json<Corridor>("/auctions/{id}/corridor").chain
+  (kept, refused) = (chain[1], chain[chain.size / 2])
+  _ = ani.post("/auctions/{id}/plots/{kept}/sign", :empty)
+  _ = ani.post("/auctions/{id}/plots/{refused}/decline", :empty)
+
+  _ = exec.stop(server, :kill, 0s)
+  server = start()
+  corridor = fund.get_json<Corridor>("/auctions/{id}/corridor")
+  if corridor.chain.has(refused) { panic("the chain wasn't rerouted") }
+  if not corridor.offers.has(Offer { plot: kept, status: "signed" }) { panic("a contract is lost") }
+  if not 0 <= corridor.budget - corridor.committed < top_price { panic("the budget was missed") }
+
+  plots = fund.get("/auctions/{id}/plots").json()
+  if plots.at("plots").items().count() != plot_count { panic("a plot is lost") }
+  if exec.stop(server, :term, 10s) is not :exited(0) { panic("the server didn't stop cleanly") }
+}
