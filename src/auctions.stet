@@ -62,10 +62,10 @@ fn show(_: SignedIn<Text>, id: Str) -> Notice { notice(id, database.state().auct
 fn create(staff: Staff<Text>, request: Request, new: NewAuction) -> Response {
   database.write(request, staff, (state, tx) => {
     NewAuction { first_forest, second_forest, mature_age, uncut_until, budget } = new
-    error.check(uncut_until.start_of_day() > tx.now, "uncut_until has to be in the future")
+    terms = Terms { first_forest, second_forest, mature_age, uncut_until }
+    error.check(not terms.have_run_out(tx.now), "uncut_until has to be in the future")
 
     id = tx.new_id()
-    terms = Terms { first_forest, second_forest, mature_age, uncut_until }
     auction = Auction { terms, budget }
     state.auctions.insert(id, auction)
     Created(notice(id, auction)).respond()

@@ -15,8 +15,12 @@ pub fn add_routes(edit router: http.Router<Text>) {
 }
 
 fn sign(caller: SignedIn<Text>, request: Request, id: Str, plot: PlotId) -> Response {
-  database.write(request, caller, (state, _) => {
+  database.write(request, caller, (state, tx) => {
     access.check_own_plot(state, caller, (id, plot))
+    if state.auction(id).terms.have_run_out(tx.now) {
+      fail error.conflict("the contract's last day has come", code: "expired")
+    }
+
     settle(edit state, (id, plot), :signed)
     http.empty(204)
   })

@@ -1,5 +1,5 @@
 import tasks
-import server/scenarios { power_loss, start }
+import server/scenarios { day, power_loss, start, wait }
 import ./scenes { open_auction, sign_up, valley, with_server }
 
 test "a decline reroutes through the contracts that are signed" with scenarios {
@@ -115,5 +115,16 @@ test "whatever fails, a decline and its new route are saved together" with scena
       or (offers == "a:open b:open c:open" and reply.end is not :status(204))
     expect auction.settle(retrying, "b", "decline").status() == 204
     expect auction.offers() == rerouted
+  })
+}
+
+test "a contract that would delay no harvest can't be signed" with scenarios {
+  with_server(() => {
+    (auction, ani) = (open_auction(50, "2027-03-02"), sign_up("ani"))  // Today is 1 March.
+    auction.enter("a", "ani", [], ["first", "second"])
+    _ = auction.bid(ani, "a", 10)
+    _ = auction.close()
+    wait(day)
+    expect auction.settle(ani, "a", "sign").text_at("error") == "expired"
   })
 }

@@ -43,9 +43,9 @@ pub fn survey_json(
 // An auction, and the member of staff who runs it.
 pub data TestAuction { fund: TestClient, path: Text }
 
-pub fn open_auction(budget: Int) -> TestAuction {
+pub fn open_auction(budget: Int, uncut_until: Str = "2040-01-01") -> TestAuction {
   fund = log_in("fund")
-  id = fund.post("/auctions", auction_json(budget)).text_at("id")
+  id = fund.post("/auctions", auction_json(budget, uncut_until)).text_at("id")
   TestAuction { fund, path: "/auctions/{id}" }
 }
 

@@ -30,6 +30,8 @@ pub data Terms {
   uncut_until: time.Date,
 }
 
+pub fn Terms.have_run_out(self, now: Moment) -> Bool { now >= @uncut_until.start_of_day() }
+
 pub type Stage =
   | bidding
   | closing  // Bids are no longer taken, and the first plan hasn't been saved yet.
