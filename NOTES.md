@@ -17,3 +17,23 @@
 5. No plot is paid for twice.
 6. A signed contract is never changed or taken back.
 7. No grower is ever shown another grower's price.
+
+## Other rules
+- A plot is mature if its `tree_age` is at least the auction's `mature_age`.
+- Two plots are neighbors if either lists the other.
+- Closing is refused while a listed neighbor hasn't been entered, or no plot touches a forest.
+- A bid is dropped if staff remove its plot or give it to another grower.
+- Spare money first buys whole lanes, and then detours around the narrowest parts, cheapest first.
+  It then moves on to the next narrowest parts. That's greedy, so some other choice may be wider.
+  Money that can widen none of them isn't spent.
+- Each new plan starts afresh from the signed contracts, so it may withdraw an unsigned offer, and
+  a later plan may make it again. A plot that was declined or lapsed is out of that auction.
+- After closing, a budget can't be cut, and can only be set while there's no corridor.
+- A plot's id means the same land in every auction. An auction can't use a plot that's under offer
+  in another. One that's signed in another is used for free if that contract lasts at least as
+  long, and otherwise can't be used.
+- An offer can't be signed from the start of its `uncut_until` day, in UTC.
+- Staff see a price only while it's offered or signed, and a shortfall if there's no corridor.
+  Growers see neither the budget nor anyone else's plots or offers.
+- Staff can't have plots, and someone who has plots can't be made staff.
+- Accounts and auctions are never deleted. Paying growers happens outside the service.
