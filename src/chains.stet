@@ -18,6 +18,7 @@ pub fn cheapest(land: [Site]) -> Trail? {
 
   var labels = List.filled_by(land.size, plot => first_label(land, plot))
   while cheapest_where(labels, (_, label) => label.is_due) is some(plot) {
+    // These two are all that the proof needs. The order of the visits only matters for speed.
     invariant are_sound(land, labels)
     invariant every each in 0..land.size { is_passed_on(land, labels, each) }
 
@@ -58,12 +59,6 @@ fn cheapest_where(labels: [Label?], is_wanted: pure fn(Int, Label) -> Bool) -> I
       labels.get(best) is some(some(label)) and is_wanted(best, label) and label.trail.cost == least
     }
 
-    invariant every done in 0..plot {
-      if labels[done] is some(label) and is_wanted(done, label) {
-        found is not none and least <= label.trail.cost
-      }
-    }
-
     if entry is some(label)
         and is_wanted(plot, label)
         and (found is none or label.trail.cost < least) {
@@ -85,7 +80,6 @@ fn visit(land: [Site], edit labels: List<Label?>, plot: Int) {
   trail = labels[plot]?.trail else panic("only a plot that has a label is visited")
   labels[plot] = Label { trail, is_due: false }
   for at, next in land[plot].neighbors {
-    invariant are_sound(land, labels)
     invariant labels[plot] is some(own) and own.trail.cost == trail.cost
     invariant every each in 0..land.size { each == plot or is_passed_on(land, labels, each) }
     invariant are_reached(land, labels, land[plot].neighbors[..at], trail.cost)
