@@ -1,4 +1,4 @@
-import server/scenarios
+import server/scenarios { power_loss, start }
 import ./scenes { sign_up, valley, with_server }
 
 test "an admin appoints and dismisses staff, but can't appoint a grower" with scenarios {
@@ -12,5 +12,31 @@ test "an admin appoints and dismisses staff, but can't appoint a grower" with sc
     expect citra.get(corridor).status() == 200 and citra.delete("/staff/citra").status() == 403
     expect admin.delete("/staff/citra").status() == 204
     expect citra.get(corridor).status() == 403
+  })
+}
+
+test "logging out ends that token for good, and no other" with scenarios {
+  with_server(() => {
+    (auction, ani, _) = valley(60)
+    (ani_elsewhere, fund_elsewhere) = (scenes.log_in("ani"), scenes.log_in("fund"))
+    expect ani.get("/my/plots").status() == 200 and auction.corridor().status() == 200
+    for client in [ani, auction.fund] { expect client.post("/logout", "").status() == 204 }
+
+    if each(false, true) {
+      power_loss()
+      start([])
+    }
+
+    refusals = [
+      ani.get("/my/plots"),
+      auction.bid(ani, "a", 99),
+      ani.post("/logout", ""),
+      auction.corridor(),
+      auction.close(),
+    ]
+
+    expect refusals.all(reply => reply.status() == 401)
+    expect ani_elsewhere.get("/my/plots").int_at("plots.0.price") == 10
+    expect fund_elsewhere.get("{auction.path}/corridor").text_at("stage") == "bidding"
   })
 }

@@ -26,10 +26,17 @@ fn set_up_grower(name: Str) -> Customer {
   _ = auction.fund.put("/staff/{name}-clerk", "")
   _ = auction.fund.delete("/staff/{name}-clerk")
 
+  (surveyor, spare_fund) = (sign_up("{name}-surveyor"), log_in("fund"))
+  _ = auction.fund.put("/staff/{name}-surveyor", "")
+
   Customer {
     people: [grower],
     staff: [auction.fund],
-    leavers: [(spare, spare.new_request("POST", "/logout", ""))],
+    leavers: [
+      (spare, spare.new_request("POST", "/logout", "")),
+      (spare_fund, spare_fund.new_request("POST", "/logout", "")),
+      (surveyor, auction.fund.new_request("DELETE", "/staff/{name}-surveyor", "")),
+    ],
     staff_only: [
       "/staff/*",
       "POST /auctions",
