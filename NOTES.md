@@ -10,7 +10,7 @@
 
 ## Rules that must always hold
 1. Offers are only open while they and the signed contracts form an unbroken corridor of mature
-   plots between the two forests.
+   plots between the two forests, which lasts until the auction's `uncut_until`.
 2. An auction's open offers and signed contracts never cost more than its budget.
 3. The corridor is built on the cheapest chain there is.
 4. No grower is offered less than they asked.

@@ -123,9 +123,12 @@ pub fn State.unknown_neighbors(self, id: Str, plot: Plot) -> List<PlotId> {
   plot.neighbors.filter(code => not @plots.has((id, code)))
 }
 
-// Whether a contract for this plot has been signed, in any auction.
-pub fn State.is_under_contract(self, plot: Str) -> Bool {
-  @offers.find(it => it.live_plot, plot) is some((_, offer)) and offer.status is :signed
+// Whether a signed contract, in any auction, keeps this plot uncut until that day or later.
+fn State.is_under_contract(self, plot: Str, until: time.Date) -> Bool {
+  @offers.find(it => it.live_plot, plot) is some(((holder, _), offer))
+    and offer.status is :signed
+    and @auctions.get(holder) is some(auction)
+    and auction.terms.uncut_until >= until
 }
 
 pub const database = saved_state.Database<State>.new()
@@ -225,12 +228,14 @@ fn changed_auctions(before: State, after: State) -> Set<Text> {
 }
 
 // Whether the chain leads from forest to forest through mature plots that are under offer here, or
-// under contract. It reads the stored rows afresh, and trusts nothing of the planner's.
+// under contract for as long as the terms ask. It reads the stored rows afresh, and trusts nothing
+// of the planner's.
 fn State.is_corridor(self, id: Str, terms: Terms, chain: [Text]) -> Bool {
   var plots = List<Plot>()
   for at, code in chain {
     plot = @plots.get((id, code)) else return false
-    is_held = @is_under_contract(code) or @offers.get((id, code))?.status == Status.open
+    is_held =
+      @is_under_contract(code, terms.uncut_until) or @offers.get((id, code))?.status == Status.open
     is_joined = at == 0 or plot.lists(chain[at - 1]) or plots[at - 1].lists(code)
     if not (plot.is_mature(terms) and is_held and is_joined) { return false }
     plots.push(plot)

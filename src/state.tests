@@ -124,6 +124,29 @@ test "offers are only open for a complete corridor" {
   expect not is_allowed(too_young, state => set_offer(edit state, "c", :signed))
 }
 
+fn date(year: Int, month: Int, day: Int) -> time.Date {
+  time.Date.of(year, month, day) else panic("not a date")
+}
+
+test "another auction's contract is part of a corridor only if it lasts as long" {
+  (uncut_until, status, is_held) = each(
+    (date(2040, 1, 1), Status.signed, true),
+    (date(2040, 1, 2), Status.signed, true),
+    (date(2039, 12, 31), Status.signed, false),
+    (date(2040, 1, 1), Status.open, false),
+  )
+
+  var before = bidding()
+  set_stage(edit before, :closing)
+  before.auctions.put("y", Auction { terms: Terms { ..terms, uncut_until }, budget: 100 })
+  before.offers.put(("y", "b"), Offer { amount: sealed("ani", 10), status })
+
+  expect is_held == is_allowed(before, state => {
+    set_stage(edit state, :awarded(["a", "b", "c"], 1))
+    for plot in ["a", "c"] { set_offer(edit state, plot, :open) }
+  })
+}
+
 test "a plot can't have live offers in two auctions" {
   offers = awarded().offers
   for plot in ["a", "b"] {
