@@ -15,7 +15,8 @@
 3. The corridor is built on the cheapest chain there is.
 4. No grower is offered less than they asked.
 5. No plot is paid for twice.
-6. A signed contract is never changed or taken back.
+6. A signed contract is never changed or taken back. Only an open offer can be signed, declined or
+   lapsed, and only a withdrawn one can be made again.
 7. No grower is ever shown another grower's price.
 
 ## Other rules

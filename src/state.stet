@@ -84,6 +84,17 @@ pub PlotIndexes is store.Indexes<PlotKey, Plot> {
 // it has no use for. Only a withdrawn offer can be made again.
 pub type Status = open | signed | declined | lapsed | withdrawn
 
+// `earlier` is none for an offer that's being made for the first time.
+table may_follow(earlier: Status?, later: Status) -> Bool {
+  none             | :open               => true
+  some(:open)      | _                   => true
+  some(:withdrawn) | :open or :withdrawn => true
+  some(:signed)    | :signed             => true
+  some(:declined)  | :declined           => true
+  some(:lapsed)    | :lapsed             => true
+  _                | _                   => false
+}
+
 pub data Offer { amount: Private<Price>, status: Status }
 
 // Whether the fund's money is tied up in it.
@@ -176,11 +187,33 @@ pub State is saved_state.Stored {
     contracts_stand = offers.all_old_rows(before.offers, offer => offer.status is not :signed)
     tx.guard_rule("a signed contract never changes", contracts_stand)
 
-    own_signature = offers.all_changes(before.offers, (_, _, later) => {
-      later?.status != Status.signed or later?.amount.owner == tx.user_id
+    status_in_order = offers.all_changes(before.offers, (_, earlier, later) => {
+      later is some(offer) and may_follow(earlier?.status, offer.status)
     })
 
-    tx.guard_rule("nobody signs for someone else", own_signature)
+    tx.guard_rule(
+      "only an open offer is settled, and only a withdrawn one reopens",
+      status_in_order,
+    )
+
+    own_answer = offers.all_changes(before.offers, (_, _, later) => {
+      later?.status is not some(:signed | :declined) or later?.amount.owner == tx.user_id
+    })
+
+    tx.guard_rule("nobody signs or declines for someone else", own_answer)
+
+    lapsed_by_staff = offers.all_changes(before.offers, (_, _, later) => {
+      later?.status != Status.lapsed or tx.role >= staff_role
+    })
+
+    tx.guard_rule("only staff let an offer lapse", lapsed_by_staff)
+
+    signed_in_time = offers.all_changes(before.offers, ((id, _), _, later) => {
+      later?.status != Status.signed
+        or (auctions.get(id) is some(auction) and not auction.terms.have_run_out(tx.now))
+    })
+
+    tx.guard_rule("a contract is signed before its last day", signed_in_time)
 
     changed = changed_auctions(before, after)
     within_budget = changed.all(id => after.is_within_budget(id, sealed => {

@@ -25,8 +25,14 @@ fn add_plot(edit state: State, key: PlotKey, neighbors: Neighbors, forests: Fore
 
 fn sealed(owner: Str, price: Price) -> Private<Price> { Private(owner, price) }
 
-fn is_allowed(before: State, make_edit: fn(edit State)) -> Bool {
-  var after = copy before, tx = saved_state.fake_tx("ani", Moment.epoch())
+// Ani makes the change.
+fn is_allowed(
+  before: State,
+  role: Int = grower_role,
+  now: Moment = Moment.epoch(),
+  make_edit: fn(edit State),
+) -> Bool {
+  var after = copy before, tx = saved_state.fake_tx("ani", now, role)
   make_edit(edit after)
   saved_state.run_rules(before, after, edit tx)
   tx.broken_rule is none
@@ -92,12 +98,59 @@ test "a signed contract never changes" {
   expect not is_allowed(awarded(), state => set_offer(edit state, "a", :open))
 }
 
-test "nobody signs for someone else" {
-  var before = awarded()
-  before.offers.put(("x", "b"), Offer { amount: sealed("budi", 10), status: :open })
-  expect not is_allowed(before, state => {
-    _ = state.offers.update(("x", "b"), offer => offer.status = :signed)
-  })
+// The corridor can do without plot d, so no other rule minds what becomes of its offer.
+fn with_spare_plot(status: Status?, grower: Str = "ani") -> State {
+  var state = awarded()
+  key: PlotKey = ("x", "d")
+  amount = sealed(grower, 10)
+  state.plots.put(key, Plot { grower, tree_age: 20, neighbors: ["a", "c"], forests: [] })
+  state.bids.put(key, amount)
+  if status is some(known) { state.offers.put(key, Offer { amount, status: known }) }
+  state
+}
+
+test "only an open offer is settled, and only a withdrawn one reopens" {
+  (earlier, allowed): (Status?, List<Text>) = each(
+    (none, ["open"]),
+    (:open, ["open", "signed", "declined", "lapsed", "withdrawn"]),
+    (:signed, ["signed"]),
+    (:declined, ["declined"]),
+    (:lapsed, ["lapsed"]),
+    (:withdrawn, ["open", "withdrawn"]),
+  )
+
+  before = with_spare_plot(earlier)
+  for later in Status.all {
+    is_kept = is_allowed(before, role: staff_role, state => set_offer(edit state, "d", later))
+    expect is_kept == allowed.has(later.name)
+  }
+
+  expect is_allowed(before, state => state.offers.remove(("x", "d"))) == (earlier is none)
+}
+
+test "nobody signs or declines for someone else" {
+  (grower, answer) = (each("ani", "budi"), each(Status.signed, Status.declined))
+  is_kept = is_allowed(
+    with_spare_plot(:open, grower),
+    role: each(grower_role, admin_role),
+    state => {
+      _ = state.offers.update(("x", "d"), offer => offer.status = answer)
+    },
+  )
+
+  expect is_kept == (grower == "ani")
+}
+
+test "only staff let an offer lapse" {
+  before = with_spare_plot(:open)
+  expect is_allowed(before, role: staff_role, state => set_offer(edit state, "d", :lapsed))
+  expect not is_allowed(before, state => set_offer(edit state, "d", :lapsed))
+}
+
+test "a contract is signed before its last day" {
+  midnight = time.parse("2040-01-01T00:00:00Z") else panic("not a time")
+  expect is_allowed(awarded(), now: midnight - 1ms, state => set_offer(edit state, "b", :signed))
+  expect not is_allowed(awarded(), now: midnight, state => set_offer(edit state, "b", :signed))
 }
 
 test "offers and contracts are within the budget" {
