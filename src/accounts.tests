@@ -1,5 +1,6 @@
+import tasks
 import server/scenarios { power_loss, start }
-import ./scenes { sign_up, valley, with_server }
+import ./scenes { open_auction, sign_up, survey_json, valley, with_server }
 
 test "an admin appoints and dismisses staff, but can't appoint a grower" with scenarios {
   with_server(() => {
@@ -38,5 +39,17 @@ test "logging out ends that token for good, and no other" with scenarios {
     expect refusals.all(reply => reply.status() == 401)
     expect ani_elsewhere.get("/my/plots").int_at("plots.0.price") == 10
     expect fund_elsewhere.get("{auction.path}/corridor").text_at("stage") == "bidding"
+  })
+}
+
+test "someone who is given a plot and made staff at once gets only one of the two" with scenarios {
+  with_server(() => {
+    (auction, _) = (open_auction(60), sign_up("citra"))
+    requests = [("/staff/citra", ""), (auction.plot("a"), survey_json("citra", []))]
+    statuses = simulate(only: [], () => {
+      tasks.map_index(2, at => auction.fund.put(requests[at].0, requests[at].1).status())
+    })
+
+    expect statuses == [204, 400] or statuses == [409, 204]
   })
 }

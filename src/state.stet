@@ -177,6 +177,37 @@ pub State is saved_state.Stored {
       tx.keeps_rule("plots and bids never change after closing", closing_is_final)
     proved require kept_closing_is_final
 
+    budget_stands = auctions.all_changes(before.auctions, (_, earlier, later) => {
+      if earlier is some(was) and later is some(auction) {
+        was.allows_budget(auction.budget)
+      } else {
+        true
+      }
+    })
+
+    tx.guard_rule(
+      "after closing, a budget only grows, and only for want of a corridor",
+      budget_stands,
+    )
+
+    no_staff_growers = plots.all_new_values(
+      before.plots,
+      plot => plot.grower,
+      grower => not is_staff(tx, grower),
+    )
+      and tx.members.new_roles().all(given => {
+        given.role < staff_role or plots.count_by(it => it.grower, given.id) == 0
+      })
+
+    tx.guard_rule("staff have no plots", no_staff_growers)
+
+    // The rule for a complete corridor only looks at the chain, and not at the plots that widen it.
+    are_mature = offers.all_changes(before.offers, (key, _, later) => {
+      later?.status != Status.open or after.is_mature(key)
+    })
+
+    tx.guard_rule("only a mature plot gets an offer", are_mature)
+
     as_asked = offers.all_changes(before.offers, (key, earlier, later) => {
       later is some(offer) and (earlier?.amount == offer.amount or bids.get(key) == offer.amount)
     })
@@ -225,6 +256,24 @@ pub State is saved_state.Stored {
     are_complete = changed.all(id => after.offers_are_complete(id))
     tx.guard_rule("offers are only open for a complete corridor", are_complete)
   }
+}
+
+fn Auction.allows_budget(self, budget: Money) -> Bool {
+  match @stage {
+    :bidding => true
+    :awarded(_, _) => budget == @budget
+    :closing | :over_budget(_) | :no_chain => budget >= @budget
+  }
+}
+
+fn is_staff(tx: Tx, id: Str) -> Bool {
+  tx.members.get(id) is some(member) and member.role >= staff_role
+}
+
+fn State.is_mature(self, key: PlotKey) -> Bool {
+  @plots.get(key) is some(plot)
+    and @auctions.get(key.0) is some(auction)
+    and plot.is_mature(auction.terms)
 }
 
 fn State.is_within_budget(self, id: Str, unseal: fn(Private<Price>) -> Price) -> Bool {

@@ -1,5 +1,6 @@
 // These tests break each rule in `State.rules` on purpose. The routes never do, so nothing else
 // would notice if a rule were weakened or removed.
+import server/members
 
 const terms = Terms {
   first_forest: "Baluran",
@@ -153,14 +154,50 @@ test "a contract is signed before its last day" {
   expect not is_allowed(awarded(), now: midnight, state => set_offer(edit state, "b", :signed))
 }
 
+test "only a mature plot gets an offer" {
+  var before = with_spare_plot(each(none, some(Status.withdrawn)))
+  expect is_allowed(before, state => set_offer(edit state, "d", :open))
+  _ = before.plots.update(("x", "d"), plot => plot.tree_age = 19)
+  expect not is_allowed(before, state => set_offer(edit state, "d", :open))
+}
+
+fn set_budget(edit state: State, budget: Money) {
+  _ = state.auctions.update("x", auction => auction.budget = budget)
+}
+
 test "offers and contracts are within the budget" {
   for budget in [Money(29), 30] {
-    is_kept = is_allowed(awarded(), state => {
-      _ = state.auctions.update("x", auction => auction.budget = budget)
-    })
-
-    expect is_kept == (budget == 30)
+    var before = awarded()
+    set_budget(edit before, budget)
+    set_offer(edit before, "c", :withdrawn)
+    expect is_allowed(before, state => set_offer(edit state, "c", :open)) == (budget == 30)
   }
+
+  expect not is_allowed(awarded(), state => set_budget(edit state, 29))
+}
+
+test "after closing, a budget only grows, and only for want of a corridor" {
+  var before = bidding()
+  set_stage(edit before, each(Stage.closing, Stage.over_budget(5), Stage.no_chain))
+  expect is_allowed(before, state => set_budget(edit state, 101))
+  expect not is_allowed(before, state => set_budget(edit state, 99))
+  for budget in [Money(99), 101] {
+    expect not is_allowed(awarded(), state => set_budget(edit state, budget))
+  }
+}
+
+test "staff have no plots" {
+  var tx = saved_state.fake_tx("fund", Moment.epoch(), admin_role)
+  citra = members.add_account(edit tx, "citra", members.no_password(), database).id
+  role = each(grower_role, staff_role)
+  var with_plot = bidding()
+  with_plot.plots.put(("x", "d"), Plot { grower: citra, tree_age: 20, neighbors: [], forests: [] })
+
+  // She's given either the plot and the role, or just the role when she already has the plot.
+  before = if each(true, false) { bidding() } else { copy with_plot }
+  members.set_role(edit tx, citra, role, members.allowed_by_app(), database)
+  saved_state.run_rules(before, with_plot, edit tx)
+  expect (tx.broken_rule is none) == (role == grower_role)
 }
 
 test "offers are only open for a complete corridor" {
