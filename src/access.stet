@@ -2,7 +2,7 @@
 import error
 import server/http { SignedIn, Staff }
 import server/private_rows { Private }
-import ./state { Offer, PlotKey, Price, State }
+import ./state { Offer, PlotKey, Price, price_in, State }
 
 // Someone else's plot gets 404, as if it didn't exist.
 pub fn check_own_plot(state: State, caller: SignedIn<Text>, key: PlotKey) {
@@ -13,6 +13,7 @@ pub fn check_own_plot(state: State, caller: SignedIn<Text>, key: PlotKey) {
 
 pub fn own_price(caller: SignedIn<Text>, sealed: Private<Price>) -> Price? {
   claim (result is not none) == (sealed.owner == caller.id)
+  claim if result is some(price) { price == price_in(sealed) }
 
   sealed.read(private_rows.read_as(caller.id))
 }
@@ -20,6 +21,7 @@ pub fn own_price(caller: SignedIn<Text>, sealed: Private<Price>) -> Price? {
 // Staff see a price only while the fund stands to pay it.
 pub fn winning_price(_: Staff<Text>, offer: Offer) -> Price? {
   claim (result is not none) == (offer.status is :open | :signed)
+  claim if result is some(price) { price == price_in(offer.amount) }
 
   if offer.is_live() { offer.amount.read(private_rows.read_as(offer.amount.owner)) } else { none }
 }

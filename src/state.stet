@@ -22,6 +22,15 @@ pub type Money = Int where 0 <= it <= 1_000_000_000_000_000
 // What a grower asks for one plot. It fits the u32 that the planner's searches use.
 pub type Price = Int where 1 <= it <= 4_000_000_000
 
+// What's under the seal. Only claims can call this.
+pub spec fn price_in(sealed: Private<Price>) -> Int {
+  sealed.read(private_rows.read_as(sealed.owner)) else 0
+}
+
+pub proof fn sealing_keeps_the_price(owner: Str, price: Price) {
+  claim price_in(Private(owner, price)) == price
+}
+
 // What growers are asked to put a price on.
 pub data Terms {
   first_forest: Name,
