@@ -45,6 +45,20 @@ pub fn random_land(edit rng: random.Rng) -> List<Site> {
   land
 }
 
+// A grid of up to twelve plots, with gaps. It has longer chains than `random_land`, and so more
+// detours.
+pub fn random_grid(edit rng: random.Rng) -> List<Site> {
+  (height, length) = if rng.below(2) == 0 { (2, 5) } else { (3, 4) }
+  var rows = List.filled(height, Text(""))
+  for edit row in rows {
+    for _ in 0..length {
+      row.add(if rng.below(5) == 0 { "." } else { "{rng.below(4)}" })
+    }
+  }
+
+  grid(rows.map(row => row[..]))
+}
+
 pub fn has(set: Int, plot: Int) -> Bool { ((set >> plot) & 1) == 1 }
 
 pub fn set_of(plots: [Int]) -> Int {
@@ -87,18 +101,41 @@ pub fn least_cost(land: [Site]) -> Int? {
 }
 
 // For every set, the fewest of its plots that would have to be felled to stop animals crossing.
-pub fn widths(land: [Site]) -> List<Int> {
+// The `spared` plots can't be felled, and where they're enough to cross by, it's `unbreakable`.
+pub fn widths(land: [Site], spared: Int = 0) -> List<Int> {
   var found = List<Int>()
   for set in 0..(1 << land.size) {
-    var fewest = if can_cross(land, set) { land.size } else { 0 }
+    var fewest = if can_cross(land, set) { unbreakable } else { 0 }
     for plot in 0..land.size {
-      if has(set, plot) { fewest = min(fewest, 1 + found[set ^ (1 << plot)]) }
+      if has(set & ~spared, plot) { fewest = min(fewest, 1 + found[set ^ (1 << plot)]) }
     }
 
     found.push(fewest)
   }
 
   found
+}
+
+pub const unbreakable = 99
+
+// The plots of `held` without which, once some of the others were felled, animals couldn't cross.
+// A dead end isn't one, and nor is a loop that only leads back to where it began.
+pub fn useful_plots(land: [Site], held: Int) -> Int {
+  crosses = List.filled_by(1 << land.size, set => (set & ~held) == 0 and can_cross(land, set))
+  var useful = 0
+  for set, is_whole in crosses {
+    for plot in 0..land.size {
+      if is_whole and not crosses[set & ~(1 << plot)] { useful |= 1 << plot }
+    }
+  }
+
+  useful
+}
+
+test "the model finds no use for a dead end, or for a plot that only skirts a border" {
+  expect useful_plots(grid([".1.", "111"]), 0b1111) == 0b1110
+  expect useful_plots(grid([".11.", "1111"]), 0b111111) == 0b111100
+  expect useful_plots(grid(["11.", "111"]), 0b11111) == 0b11111
 }
 
 pub fn already_held(land: [Site]) -> Int {

@@ -62,3 +62,42 @@ test "a plan is within its money, and what's left can't widen a narrowest part" 
     }
   }
 }
+
+// Returns some land, the plan for it, and the money that's left, or none if it has no corridor.
+fn random_corridor(seed: u64) -> (List<Site>, Corridor, Int)? {
+  var rng = random.new(seed)
+  land = if rng.below(2) == 0 { model.random_land(edit rng) } else { model.random_grid(edit rng) }
+  money = (try model.least_cost(land)) + rng.below(15)
+  :corridor(corridor) = plan(land, money) else panic("the money covers a chain")
+  left = money - model.price_of(land, model.set_of(corridor.bought))
+  (land, corridor, left)
+}
+
+test "no money goes on a plot that widens nothing" (seed: u64) {
+  (land, corridor, _) = random_corridor(seed) else return
+  paid_for = model.set_of(corridor.bought)
+  expect paid_for & model.useful_plots(land, model.already_held(land) | paid_for) == paid_for
+}
+
+test "past each narrowest part, what's left can't widen the next narrowest" (seed: u64) {
+  (land, corridor, left) = random_corridor(seed) else return
+  held = model.already_held(land) | model.set_of(corridor.bought)
+  extras = List
+    .filled_by(1 << land.size, set => set)
+    .filter(set => (set & held) == 0 and model.price_of(land, set) <= left)
+
+  var narrower = 0
+  loop {
+    widths = model.widths(land, spared: narrower)
+    if widths[held] == model.unbreakable { return }
+    expect extras.all(extra => widths[held | extra] == widths[held])
+
+    earlier = narrower
+    for plot in 0..land.size {
+      others: Int = ~(1 << plot)
+      if model.has(earlier, plot) or widths[held & others] == widths[held] { continue }
+      expect extras.all(extra => widths[(held | extra) & others] < widths[held])
+      narrower |= 1 << plot
+    }
+  }
+}
