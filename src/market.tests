@@ -2,7 +2,7 @@ import random
 import time
 import server/saved_state
 import ./model { grid }
-import ./state { Auction, Forest, PlotId, Status }
+import ./state { Auction, Forest, grower_role, PlotId, staff_role, Status }
 
 // Adds an auction whose bidding has closed. Plot i is called "i". One whose price is 0 has no bid.
 fn add_auction(edit state: State, id: Str, land: [Site], budget: Int, until_year: Int = 2040) {
@@ -121,5 +121,135 @@ test "however growers answer, each plan is the cheapest that keeps the contracts
         signed |= set_of([plot])
       }
     }
+  }
+}
+
+// A plain account of one of several auctions over the same land. Sets of plots are bit masks, and
+// `land` has this auction's prices.
+data Sale {
+  id: Text,
+  land: List<Site>,
+  until_year: Int,
+  budget: Int,
+  young: Int,
+  open: Int = 0,
+  signed: Int = 0,
+  refused: Int = 0,
+}
+
+fn grower_of(plot: Int) -> Text { ["ani", "budi", "citra"][plot % 3] }
+
+// About one plot in eight is young, and as many have no bid.
+fn add_random_sale(edit state: State, edit rng: random.Rng, id: Str, map: [Site]) -> Sale {
+  land = map.map(site => Site { ..site, price: u32(rng.below(8)) })
+  young = model.set_of(List.filled_by(land.size, plot => plot).filter(_ => rng.below(8) == 0))
+  sale = Sale { id, land, until_year: 2040 + rng.below(2), budget: rng.below(20), young }
+  add_auction(edit state, id, land, sale.budget, sale.until_year)
+  for plot, site in land {
+    key: (Text, Text) = (id, "{plot}")
+    _ = state.plots.update(key, row => {
+      row.grower = grower_of(plot)
+      row.tree_age = if model.has(young, plot) { 19 } else { 20 }
+    })
+
+    if Price.of(site.price) is some(price) { state.bids.put(key, Private(grower_of(plot), price)) }
+  }
+
+  sale
+}
+
+// Returns the mature plots that the sale has for nothing, and those that it may buy.
+fn Sale.choices(self, sales: [Sale]) -> (Int, Int) {
+  var free = 0, barred = @young | @refused | model.already_held(@land)
+  for other in sales {
+    barred |= other.signed
+    if other.id != @id { barred |= other.open }
+    if other.until_year >= @until_year { free |= other.signed }
+  }
+
+  (free & ~@young, ((1 << @land.size) - 1) & ~barred)
+}
+
+// Checks the plan that has just been made for a sale, and returns the plots that are under offer.
+fn check_plan(state: State, sale: Sale, sales: [Sale]) -> Int {
+  (free, for_sale) = sale.choices(sales)
+  money = sale.budget - model.price_of(sale.land, sale.signed)
+  least = List
+    .filled_by(1 << sale.land.size, set => set)
+    .filter(set => (set & ~for_sale) == 0 and model.can_cross(sale.land, set | free))
+    .map(set => model.price_of(sale.land, set))
+    .min()
+
+  (stage, offered) = (state.auction(sale.id).stage, set_of(plots_with(state, sale.id, :open)))
+  :awarded(chain, width) = stage else {
+    expect offered == 0 and (least is none or least is some(cost) and cost > money)
+    expect stage == if least is some(cost) { :over_budget(cost - money) } else { :no_chain }
+    return 0
+  }
+
+  held = offered | free
+  expect (set_of(chain) & ~held) == 0 and model.can_cross(sale.land, set_of(chain))
+  expect model.price_of(sale.land, set_of(chain) & ~free) == least
+  expect (offered & ~for_sale) == 0 and model.price_of(sale.land, offered) <= money
+  expect (offered & ~model.useful_plots(sale.land, held)) == 0
+
+  widths = model.widths(sale.land)
+  left = money - model.price_of(sale.land, offered)
+  expect width == widths[held]
+  for extra in 0..widths.size {
+    if (extra & ~for_sale) != 0 or model.price_of(sale.land, extra) > left { continue }
+    expect widths[held | extra] == width
+  }
+
+  offered
+}
+
+fn check_offers(state: State, sale: Sale) {
+  with_status = Status.all.map(status => set_of(plots_with(state, sale.id, status)))
+  [open, signed, declined, lapsed, _] = with_status else panic("there are five")
+  expect (open, signed, declined | lapsed) == (sale.open, sale.signed, sale.refused)
+  for plot, site in sale.land {
+    offer = state.offers.get((sale.id, "{plot}")) else continue
+    expect offer.amount == Private(grower_of(plot), Price(site.price))
+  }
+}
+
+test "auctions that share their land each get the plan that a plain model does" (seed: u64) {
+  var rng = random.new(seed), state = State {}, map = model.random_land(edit rng)
+  while model.least_cost(map) is none { map = model.random_land(edit rng) }
+
+  // One id begins another, so that a walk which strayed into the next auction would show.
+  var sales = List<Sale>()
+  for id in ["x", "x0", "y"] { sales.push(add_random_sale(edit state, edit rng, id, map)) }
+
+  for _ in 0..24 {
+    (before, at) = (copy state, rng.below(sales.size))
+    var sale = sales[at], author = Text("fund"), plans = true
+    if rng.choice(plots_with(state, sale.id, :open)) is some(code) {
+      plot = code.to_int() else panic("not a number")
+      status = [Status.signed, :signed, :declined, :lapsed][rng.below(4)]
+      answer(edit state, sale.id, code, status)
+      if status is not :lapsed { author = grower_of(plot) }
+      plans = status is not :signed
+      sale.open &= ~(1 << plot)
+      if status is :signed { sale.signed |= 1 << plot } else { sale.refused |= 1 << plot }
+    } else if state.auction(sale.id).stage is not :awarded(_, _) {
+      sale.budget += rng.below(5)
+      _ = state.auctions.update(sale.id, auction => auction.budget = sale.budget)
+    } else {
+      continue
+    }
+
+    sales[at] = sale
+    if plans {
+      _ = replan(edit state, sale.id)
+      sales[at].open = check_plan(state, sale, sales)
+    }
+
+    role = if author == "fund" { staff_role } else { grower_role }
+    var tx = saved_state.fake_tx(author, Moment.epoch(), role)
+    saved_state.run_rules(before, state, edit tx)
+    expect tx.broken_rule is none
+    for each_sale in sales { check_offers(state, each_sale) }
   }
 }
