@@ -1,9 +1,9 @@
 // Tests of the whole server, which find each route by themselves.
 import server/access_test { Customer }
 import server/request_search
-import server/scenarios { anonymous }
+import server/scenarios { TestClient, anonymous }
 import server/two_worlds
-import ./scenes { log_in, open_auction, sign_up, valley, with_server }
+import ./scenes { log_in, open_auction, sign_up, TestAuction, valley, with_server }
 
 // Gives the grower bids in two auctions. One has closed, and has both open and settled offers.
 fn set_up_grower(name: Str) -> Customer {
@@ -79,5 +79,93 @@ test "a grower can't tell what another asked, before closing or after losing" wi
     if closes { _ = auction.close() }
     for outsider in [ani, anonymous()] { _ = outsider.delete("{auction.plot("e")}/bid") }
     _ = ani.delete("{auction.plot("a")}/bid")
+  })
+}
+
+// The growers read what they can, and try to act on someone else's plot. These replies are compared
+// between the worlds too, so a leak that's soon over is still seen.
+fn pry(auction: TestAuction, plot: Str, growers: [TestClient]) {
+  for grower in growers {
+    for path in ["/my/plots", "/auctions", auction.path] { expect grower.get(path).status() == 200 }
+  }
+
+  for outsider in growers + [anonymous()] {
+    _ = auction.bid(outsider, plot, 25)
+    _ = outsider.delete("{auction.plot(plot)}/bid")
+    for verb in ["sign", "decline"] { _ = auction.settle(outsider, plot, verb) }
+  }
+}
+
+// Citra's plot g is a way around e, but is too dear in both worlds. So the fund's shortfall differs
+// between them whenever a corridor would need it.
+test "a losing price stays secret through reroutes, a raised budget and a second auction"
+    with scenarios {
+  set_time_limit(5m)
+  has_second_auction = each(false, true)
+  two_worlds.run(with_server, worlds => {
+    (auction, ani, budi) = valley(70)
+    citra = sign_up("citra")
+    auction.enter("g", "citra", ["d", "f"])
+    _ = worlds.secretly_either(
+      owner: citra,
+      outsiders: [ani, budi, anonymous()],
+      () => auction.bid(citra, "g", 500),
+      () => auction.bid(citra, "g", 900),
+    )
+
+    _ = auction.close()
+    _ = auction.settle(ani, "b", "decline")
+    expect auction.offers() == "a:withdrawn b:declined c:withdrawn d:open e:open f:open"
+    pry(auction, "g", [ani, budi])
+
+    _ = auction.settle(budi, "d", "sign")
+    _ = auction.settle(budi, "e", "decline")
+    expect auction.offers() == "a:withdrawn b:declined c:withdrawn d:signed e:declined f:withdrawn"
+    pry(auction, "g", [ani, budi])
+
+    expect auction.set_budget(400).status() == 204
+    expect auction.corridor().text_at("stage") == "over_budget"
+    pry(auction, "g", [ani, budi])
+    if not has_second_auction { return }
+
+    // The plot has changed hands, and its new grower mustn't learn what the last one asked.
+    second = open_auction(50)
+    second.enter("d", "budi", ["g"], ["first"])
+    second.enter("g", "ani", [], ["second"])
+    pry(second, "g", [budi])
+    _ = ani.get("/my/plots")
+    _ = second.bid(ani, "g", 30)
+    _ = second.close()
+    expect second.offers() == "g:open"
+  })
+}
+
+// The budget covers every plot in both worlds, so Budi's price for e is copied into an offer.
+test "a price stays secret once it's been offered, whatever becomes of the offer" with scenarios {
+  set_time_limit(5m)
+  status = each("signed", "declined", "lapsed", "withdrawn")
+  two_worlds.run(with_server, worlds => {
+    (auction, ani, budi) = valley(200)
+    _ = worlds.secretly_either(
+      owner: budi,
+      outsiders: [ani, anonymous()],
+      () => auction.bid(budi, "e", 21),
+      () => auction.bid(budi, "e", 29),
+    )
+
+    _ = auction.close()
+    expect auction.offers().contains("e:open")
+    pry(auction, "e", [ani])
+
+    _ = match status {
+      "signed" => auction.settle(budi, "e", "sign")
+      "declined" => auction.settle(budi, "e", "decline")
+      "lapsed" => auction.settle(auction.fund, "e", "lapse")
+      else => auction.settle(budi, "f", "decline")
+    }
+
+    if status == "withdrawn" { _ = auction.settle(ani, "c", "decline") }
+    expect auction.offers().contains("e:{status}")
+    pry(auction, "e", [ani])
   })
 }
