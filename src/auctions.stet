@@ -6,7 +6,7 @@ import server/http { Created, Reply, Request, Response, SignedIn, Staff }
 import server/verbs { Verbs }
 import ./paging { Wanted }
 import ./replanning
-import ./state { Auction, database, Money, Name, Terms, Years }
+import ./state { Auction, database, Money, Name, State, Terms, Years }
 
 pub fn add_routes(edit router: http.Router<Text>) {
   router.read("GET /auctions", list)
@@ -25,7 +25,7 @@ data NewAuction is Json {
 
 // What every member may know of an auction. The budget and the outcome are left out, since
 // together they'd say something of other growers' prices.
-data Notice is Json {
+pub data Notice is Json {
   id: Text,
   first_forest: Text,
   second_forest: Text,
@@ -57,7 +57,10 @@ fn list(_: SignedIn<Text>, request: Request, wanted: Wanted) -> Notices {
   })
 }
 
-fn show(_: SignedIn<Text>, id: Str) -> Notice { notice(id, database.state().auction(id)) }
+fn show(_: SignedIn<Text>, id: Str) -> Notice { notice_of(database.state(), id) }
+
+// privacy.stet covers this, so put any new logic here and not in the handler.
+pub fn notice_of(state: State, id: Str) -> Notice { notice(id, state.auction(id)) }
 
 fn create(staff: Staff<Text>, request: Request, new: NewAuction) -> Response {
   database.write(request, staff, (state, tx) => {

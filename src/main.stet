@@ -17,6 +17,7 @@ import ./growers
 import ./market
 import ./offers
 import ./plots
+import ./privacy
 import ./state { admin_role, database, staff_role }
 
 // These are the only functions that can open a sealed price.

@@ -1,4 +1,5 @@
-// The routes that settle an open offer.
+// The routes that settle an open offer. A grower's handlers only pass their inputs to a function
+// that privacy.stet covers, so put any new logic there.
 import error
 import server/http { Request, Response, SignedIn, Staff }
 import server/verbs { Verbs }
@@ -16,21 +17,27 @@ pub fn add_routes(edit router: http.Router<Text>) {
 
 fn sign(caller: SignedIn<Text>, request: Request, id: Str, plot: PlotId) -> Response {
   database.write(request, caller, (state, tx) => {
-    access.check_own_plot(state, caller, (id, plot))
-    if state.auction(id).terms.have_run_out(tx.now) {
-      fail error.conflict("the contract's last day has come", code: "expired")
-    }
-
-    settle(edit state, (id, plot), :signed)
+    sign_own(edit state, caller, (id, plot), tx.now)
     http.empty(204)
   })
 }
 
+pub fn sign_own(edit state: State, caller: SignedIn<Text>, key: PlotKey, now: Moment) {
+  access.check_own_plot(state, caller, key)
+  if state.auction(key.0).terms.have_run_out(now) {
+    fail error.conflict("the contract's last day has come", code: "expired")
+  }
+
+  settle(edit state, key, :signed)
+}
+
 fn decline(caller: SignedIn<Text>, request: Request, id: Str, plot: PlotId) -> Response {
-  replanning.write(request, caller, id, state => {
-    access.check_own_plot(state, caller, (id, plot))
-    settle(edit state, (id, plot), :declined)
-  })
+  replanning.write(request, caller, id, state => decline_own(edit state, caller, (id, plot)))
+}
+
+pub fn decline_own(edit state: State, caller: SignedIn<Text>, key: PlotKey) {
+  access.check_own_plot(state, caller, key)
+  settle(edit state, key, :declined)
 }
 
 // Without this, a grower who never answers would hold up the corridor for ever.
