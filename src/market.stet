@@ -1,9 +1,12 @@
 // Turns an auction's rows into a problem for the planner, and its plan back into offers. This
 // module opens every bid, so its types keep their fields private.
+part market_rows
+
 import server/private_rows { Private }
+import ./award
 import ./land { Site }
 import ./planner { Plan }
-import ./state { Offer, Plot, Price, Stage, State, Terms }
+import ./state { Offer, Plot, PlotId, Price, Stage, State, Terms }
 
 // All that a plan depends on. `codes[i]` is the id of the plot that's `land[i]`, and `money` is
 // what the signed contracts leave of the budget.
@@ -45,53 +48,4 @@ pub fn carry_out(edit state: State, id: Str, decision: Decision) -> Bool {
 
   _ = state.auctions.update(id, auction => auction.stage = stage)
   true
-}
-
-fn market_of(state: State, id: Str) -> Market {
-  auction = state.auction(id)
-  var usable = Map<Text, Plot>(), land = List<Site>()
-  for ((_, code), plot) in state.plots.all().under(id).to_list() {
-    if not plot.is_mature(auction.terms) { continue }
-    price = price_to_use(state, id, auction.terms, code) else continue
-    (touches_first, touches_second) = (plot.forests.has(:first), plot.forests.has(:second))
-    land.push(Site { price, neighbors: [], touches_first, touches_second })
-    usable[code] = plot
-  }
-
-  add_borders(edit land, usable)
-  contracts = state.offers.all().under(id).values().filter(offer => offer.status is :signed)
-  money = auction.budget - contracts.sum(contract => Int(unseal(contract.amount)))
-  Market { codes: usable.keys(), land, money }
-}
-
-// What it would still cost to have a plot in this auction's corridor, or none if it can't be had.
-fn price_to_use(state: State, id: Str, terms: Terms, code: Str) -> u32? {
-  if state.offers.find(it => it.live_plot, code) is some(((holder, _), offer)) {
-    if offer.status is :signed {
-      lasts_long_enough = state.auction(holder).terms.uncut_until >= terms.uncut_until
-      return if lasts_long_enough { 0 } else { none }
-    }
-
-    if holder != id { return none }
-  }
-
-  if state.offers.get((id, code))?.status is some(:declined | :lapsed) { return none }
-  u32(unseal(try state.bids.get((id, code))))
-}
-
-// `plots` is in the same order as `land`.
-fn add_borders(edit land: List<Site>, plots: Map<Text, Plot>) {
-  var positions = Map<Text, Int>()
-  for at, code in plots.keys() { positions[code] = at }
-  for at, plot in plots.values() {
-    for code in plot.neighbors {
-      other = positions.get(code) else continue
-      land[at].neighbors.push_unique(other)
-      land[other].neighbors.push_unique(at)
-    }
-  }
-}
-
-fn unseal(price: Private<Price>) -> Price {
-  price.read(private_rows.read_as(price.owner)) else panic("a price's owner can read it")
 }

@@ -1,0 +1,75 @@
+// What it means for an auction to be rightly awarded, in terms of the stored rows. Only claims use
+// this, and it shares no code with the market or the planner.
+import ./state { Forest, price_in, Stage, State, Status }
+
+pub spec fn status_of(state: State, id: Text, code: Text) -> Status? {
+  state.offers.row((id, code))?.status
+}
+
+// Whether a contract in some auction already keeps the plot uncut for as long as this one needs.
+pub spec fn is_held(state: State, id: Text, code: Text) -> Bool {
+  any holder: Text {
+    status_of(state, holder, code) is some(:signed)
+      and state.auctions.row(holder) is some(theirs)
+      and state.auctions.row(id) is some(ours)
+      and theirs.terms.uncut_until >= ours.terms.uncut_until
+  }
+}
+
+// It has a bid, it hasn't been declined or lapsed here, and no other offer or contract ties it up.
+pub spec fn is_for_sale(state: State, id: Text, code: Text) -> Bool {
+  state.bids.row((id, code)) is not none
+    and status_of(state, id, code) is none | some(:open | :withdrawn)
+    and every other: Text {
+      other == id or status_of(state, other, code) is not some(:open | :signed)
+    }
+}
+
+pub spec fn is_mature(state: State, id: Text, code: Text) -> Bool {
+  state.plots.row((id, code)) is some(plot)
+    and state.auctions.row(id) is some(auction)
+    and plot.tree_age >= auction.terms.mature_age
+}
+
+pub spec fn is_usable(state: State, id: Text, code: Text) -> Bool {
+  is_mature(state, id, code) and (is_held(state, id, code) or is_for_sale(state, id, code))
+}
+
+// What the fund would still have to pay for a usable plot.
+pub spec fn price_of(state: State, id: Text, code: Text) -> Int {
+  if is_held(state, id, code) { return 0 }
+  bid = state.bids.row((id, code)) else return 0
+  price_in(bid)
+}
+
+pub spec fn touches(state: State, id: Text, code: Text, forest: Forest) -> Bool {
+  state.plots.row((id, code)) is some(plot) and plot.forests.has(forest)
+}
+
+pub spec fn lists(state: State, id: Text, code: Text, other: Text) -> Bool {
+  state.plots.row((id, code)) is some(plot) and any neighbor in plot.neighbors { neighbor == other }
+}
+
+pub spec fn are_neighbors(state: State, id: Text, one: Text, other: Text) -> Bool {
+  lists(state, id, one, other) or lists(state, id, other, one)
+}
+
+// Whether usable plots lead from the first forest to the second, each next to the one before.
+pub spec fn joins_forests(state: State, id: Text, chain: [Text]) -> Bool {
+  chain.size > 0
+    and (every code in chain { is_usable(state, id, code) })
+    and touches(state, id, chain[0], :first)
+    and touches(state, id, chain[chain.size - 1], :second)
+    and every i in 1..chain.size { are_neighbors(state, id, chain[i - 1], chain[i]) }
+}
+
+pub spec fn total_price(state: State, id: Text, chain: [Text]) -> Int {
+  chain.sum(code => price_of(state, id, code))
+}
+
+// What the auction's signed contracts leave of its budget.
+pub spec fn money_left(state: State, id: Text) -> Int {
+  offers = state.offers.all().under(id).values()
+  spent = offers.sum(offer => if offer.status is :signed { price_in(offer.amount) } else { 0 })
+  (state.auctions.row(id)?.budget else 0) - spent
+}
