@@ -1,6 +1,6 @@
 // What it means for an auction to be rightly awarded, in terms of the stored rows. Only claims use
 // this, and it shares no code with the market or the planner.
-import ./state { Forest, price_in, Stage, State, Status }
+import ./state { Forest, Offer, PlotKey, price_in, Stage, State, Status }
 
 pub spec fn status_of(state: State, id: Text, code: Text) -> Status? {
   state.offers.row((id, code))?.status
@@ -72,4 +72,52 @@ pub spec fn money_left(state: State, id: Text) -> Int {
   offers = state.offers.all().under(id).values()
   spent = offers.sum(offer => if offer.status is :signed { price_in(offer.amount) } else { 0 })
   (state.auctions.row(id)?.budget else 0) - spent
+}
+
+// Whether this is the stage that the auction's rows call for.
+pub spec fn is_due(state: State, id: Text, stage: Stage) -> Bool {
+  money = money_left(state, id)
+  match stage {
+    :awarded(chain, _) => is_cheapest(state, id, chain) and total_price(state, id, chain) <= money
+    :over_budget(shortfall) => shortfall > 0 and any chain: List<Text> {
+      is_cheapest(state, id, chain) and total_price(state, id, chain) == money + shortfall
+    }
+    :no_chain => every chain: List<Text> { not joins_forests(state, id, chain) }
+    :bidding | :closing => false
+  }
+}
+
+pub spec fn is_cheapest(state: State, id: Text, chain: [Text]) -> Bool {
+  joins_forests(state, id, chain) and every other: List<Text> {
+    if joins_forests(state, id, other) {
+      total_price(state, id, chain) <= total_price(state, id, other)
+    }
+  }
+}
+
+// Whether a new plan for this auction may do that to an offer. It may make one for a mature plot
+// that's for sale, at the price that was bid, or withdraw an open one. It leaves the rest alone.
+pub spec fn is_fair_change(before: State, after: State, id: Text, key: PlotKey) -> Bool {
+  (earlier, later) = (before.offers.row(key), after.offers.row(key))
+  if key.0 == id and later is some(offer) and offer.status is :open {
+    is_mature(before, id, key.1)
+      and is_for_sale(before, id, key.1)
+      and before.bids.row(key) == offer.amount
+  } else if key.0 == id and earlier is some(offer) and offer.status is :open {
+    later == Offer { ..offer, status: :withdrawn }
+  } else {
+    later == earlier
+  }
+}
+
+// Each plot of an awarded chain is under contract or under offer. With no chain, nothing is
+// offered.
+pub spec fn offers_suit(before: State, after: State, id: Text, stage: Stage) -> Bool {
+  if stage is :awarded(chain, _) {
+    every code in chain {
+      is_held(before, id, code) or status_of(after, id, code) is some(:open)
+    }
+  } else {
+    every code: Text { status_of(after, id, code) is not some(:open) }
+  }
 }

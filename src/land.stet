@@ -20,3 +20,9 @@ pub spec fn is_chain(land: [Site], plots: [Int]) -> Bool {
 pub spec fn cost_of(land: [Site], plots: [Int]) -> Int {
   plots.sum(plot => if 0 <= plot < land.size { Int(land[plot].price) } else { 0 })
 }
+
+pub spec fn is_cheapest_chain(land: [Site], plots: [Int]) -> Bool {
+  is_chain(land, plots) and every other: List<Int> {
+    if is_chain(land, other) { cost_of(land, plots) <= cost_of(land, other) }
+  }
+}

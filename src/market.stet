@@ -1,18 +1,20 @@
 // Turns an auction's rows into a problem for the planner, and its plan back into offers. This
 // module opens every bid, so its types keep their fields private.
-part market_rows
+part market_lemmas, market_rows
 
 import server/private_rows { Private }
 import ./award
-import ./land { Site }
+import ./land { cost_of, is_chain, is_cheapest_chain, Site }
 import ./planner { Plan }
-import ./state { Offer, Plot, PlotId, Price, Stage, State, Terms }
+import ./state { Offer, Plot, PlotId, PlotKey, Price, Stage, State, Terms }
 
 // All that a plan depends on. `codes[i]` is the id of the plot that's `land[i]`, and `money` is
 // what the signed contracts leave of the budget.
 data Market { codes: List<Text>, land: List<Site>, money: Int }
 
 pub type Decision { market: Market, plan: Plan }
+  claim @plan.is_sound(@market.land, @market.money)
+  claim @plan.is_cheapest(@market.land, @market.money)
 
 // This can take seconds, so call it outside a change.
 pub fn decide(state: State, id: Str) -> Decision {
@@ -23,29 +25,88 @@ pub fn decide(state: State, id: Str) -> Decision {
 // Makes the plan's offers, and withdraws every other unsigned one. If the auction has changed since
 // the decision, this does nothing and returns false.
 pub fn carry_out(edit state: State, id: Str, decision: Decision) -> Bool {
-  if market_of(state, id) != decision.market { return false }
+  claim if fails or not result { identical(state, old state) }
+  claim if succeeds and result {
+    state.auctions.row(id) is some(auction)
+      and award.is_due(old state, id, auction.stage)
+      and award.offers_suit(old state, state, id, auction.stage)
+  }
 
-  for key in state.offers.all().under(id).keys() {
+  claim if succeeds and result {
+    every key: PlotKey { award.is_fair_change(old state, state, id, key) }
+  }
+
+  Decision { market, plan } = decision
+  if market_of(state, id) != market { return false }
+
+  stage = market.stage_for(plan)
+  prove award.is_due(state, id, stage) by { stage_is_due(decision, state, id, stage) }
+
+  bought = if plan is :corridor(corridor) { market.codes_of(corridor.bought) } else { List<Text>() }
+  prove every code in bought {
+    award.is_mature(state, id, code) and award.is_for_sale(state, id, code)
+  }
+
+  prove if stage is :awarded(chain, _) {
+    every code in chain { award.is_held(state, id, code) or bought.has(code) }
+  }
+
+  withdraw_open_offers(edit state, id)
+  make_offers(edit state, id, bought)
+  _ = state.auctions.update(id, auction => auction.stage = stage)
+  true
+}
+
+fn Market.codes_of(self, plots: [Int]) -> List<Text> {
+  claim @translates(plots, result)
+
+  plots.map(plot => @codes[plot])
+}
+
+fn Market.stage_for(self, plan: Plan) -> Stage {
+  claim @is_stage_for(plan, result)
+
+  match plan {
+    :corridor(corridor) => :awarded(@codes_of(corridor.chain), corridor.width)
+    :too_dear(cost) => :over_budget(cost - @money)
+    :no_chain => :no_chain
+  }
+}
+
+fn withdraw_open_offers(edit state: State, id: Str) {
+  claim identical(state, State { ..old state, offers: state.offers })
+  claim every key: PlotKey {
+    earlier = (old state).offers.row(key)
+    state.offers.row(key) == if key.0 == id { withdrawn(earlier) } else { earlier }
+  }
+
+  keys = state.offers.all().under(id).keys()
+  for done, key in keys {
+    invariant every each: PlotKey {
+      earlier = (old state).offers.row(each)
+      state.offers.row(each) == if keys[..done].has(each) { withdrawn(earlier) } else { earlier }
+    }
+
     if state.offers.get(key)?.status is some(:open) {
       _ = state.offers.update(key, offer => offer.status = :withdrawn)
     }
   }
+}
 
-  codes = decision.market.codes
-  if decision.plan is :corridor(corridor) {
-    for plot in corridor.bought {
-      key = (id, codes[plot])
-      asked = state.bids.get(key) else panic("only a plot that has a bid is for sale")
-      state.offers.put(key, Offer { amount: asked, status: :open })
+fn make_offers(edit state: State, id: Str, codes: [Text]) {
+  claim identical(state, State { ..old state, offers: state.offers })
+  claim every key: PlotKey {
+    if key.0 == id and codes.has(key.1) {
+      state.offers.row(key) is some(offer)
+        and offer.status is :open
+        and state.bids.row(key) == offer.amount
+    } else {
+      state.offers.row(key) == (old state).offers.row(key)
     }
   }
 
-  stage: Stage = match decision.plan {
-    :corridor(corridor) => :awarded(corridor.chain.map(plot => codes[plot]), corridor.width)
-    :too_dear(cost) => :over_budget(cost - decision.market.money)
-    :no_chain => :no_chain
+  for code in codes {
+    asked = state.bids.get((id, code)) else panic("only a plot that has a bid is for sale")
+    state.offers.put((id, code), Offer { amount: asked, status: :open })
   }
-
-  _ = state.auctions.update(id, auction => auction.stage = stage)
-  true
 }

@@ -1,7 +1,7 @@
 // Decides which plots to buy: the cheapest chain, and then whatever widens it.
 import ./basket { Basket }
 import ./chains
-import ./land { cost_of, is_chain, Site }
+import ./land { cost_of, is_chain, is_cheapest_chain, Site }
 import ./lanes { Lanes, width }
 
 // `bought` has the chain's plots and those that widen it, apart from any that were already held.
@@ -9,29 +9,34 @@ pub data Corridor { chain: List<Int>, bought: List<Int>, width: Int }
 
 pub type Plan = corridor(Corridor) | too_dear(cost: Int) | no_chain
 
-pub fn plan(land: [Site], money: Int) -> Plan {
-  require money >= 0
-
-  // A corridor has a whole chain, fits the money, and pays for no plot twice.
-  claim if result is :corridor(Corridor { chain, bought, .. }) {
+// A corridor has a whole chain, fits the money, and pays for no plot twice.
+pub spec fn Plan.is_sound(self, land: [Site], money: Int) -> Bool {
+  if self is :corridor(Corridor { chain, bought, .. }) {
     is_chain(land, chain)
       and (every plot in chain { land[plot].price == 0 or bought.has(plot) })
+      and cost_of(land, chain) <= money
       and cost_of(land, bought) <= money
       and every plot in bought {
-        land[plot].price > 0 and bought.count(each => each == plot) == 1
+        0 <= plot < land.size and land[plot].price > 0 and bought.count(each => each == plot) == 1
       }
   }
+}
 
-  // No chain is cheaper, and none that the money covers is overlooked.
-  claim every other: List<Int> {
-    if is_chain(land, other) {
-      match result {
-        :corridor(corridor) => cost_of(land, corridor.chain) <= cost_of(land, other)
-        :too_dear(cost) => money < cost <= cost_of(land, other)
-        :no_chain => false
-      }
+// No chain is cheaper, and none that the money covers is overlooked.
+pub spec fn Plan.is_cheapest(self, land: [Site], money: Int) -> Bool {
+  match self {
+    :corridor(corridor) => is_cheapest_chain(land, corridor.chain)
+    :too_dear(cost) => cost > money and any chain: List<Int> {
+      is_cheapest_chain(land, chain) and cost_of(land, chain) == cost
     }
+    :no_chain => every other: List<Int> { not is_chain(land, other) }
   }
+}
+
+pub fn plan(land: [Site], money: Int) -> Plan {
+  require money >= 0
+  claim result.is_sound(land, money)
+  claim result.is_cheapest(land, money)
 
   chain = chains.cheapest(land) else return :no_chain
   if chain.cost > money { return :too_dear(chain.cost) }
