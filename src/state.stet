@@ -194,28 +194,27 @@ pub State is saved_state.Stored {
       }
     })
 
-    tx.guard_rule(
+    kept_budget_stands = tx.keeps_rule(
       "after closing, a budget only grows, and only for want of a corridor",
       budget_stands,
     )
+    proved require kept_budget_stands
 
-    no_staff_growers = plots.all_new_values(
-      before.plots,
-      plot => plot.grower,
-      grower => not is_staff(tx, grower),
-    )
-      and tx.members.new_roles().all(given => {
-        given.role < staff_role or plots.count_by(it => it.grower, given.id) == 0
-      })
+    growers_arent_staff =
+      plots.all_new_values(before.plots, plot => plot.grower, grower => not is_staff(tx, grower))
+    staff_arent_growers = tx.members.new_roles().all(given => {
+      given.role < staff_role or plots.count_by(it => it.grower, given.id) == 0
+    })
 
-    tx.guard_rule("staff have no plots", no_staff_growers)
+    tx.guard_rule("staff have no plots", growers_arent_staff and staff_arent_growers)
 
     // The rule for a complete corridor only looks at the chain, and not at the plots that widen it.
     are_mature = offers.all_changes(before.offers, (key, _, later) => {
       later?.status != Status.open or after.is_mature(key)
     })
 
-    tx.guard_rule("only a mature plot gets an offer", are_mature)
+    kept_are_mature = tx.keeps_rule("only a mature plot gets an offer", are_mature)
+    proved require kept_are_mature
 
     as_asked = offers.all_changes(before.offers, (key, earlier, later) => {
       later is some(offer) and (earlier?.amount == offer.amount or bids.get(key) == offer.amount)
@@ -225,16 +224,18 @@ pub State is saved_state.Stored {
     proved require kept_as_asked
 
     contracts_stand = offers.all_old_rows(before.offers, offer => offer.status is not :signed)
-    tx.guard_rule("a signed contract never changes", contracts_stand)
+    kept_contracts_stand = tx.keeps_rule("a signed contract never changes", contracts_stand)
+    proved require kept_contracts_stand
 
     status_in_order = offers.all_changes(before.offers, (_, earlier, later) => {
       later is some(offer) and may_follow(earlier?.status, offer.status)
     })
 
-    tx.guard_rule(
+    kept_status_in_order = tx.keeps_rule(
       "only an open offer is settled, and only a withdrawn one reopens",
       status_in_order,
     )
+    proved require kept_status_in_order
 
     own_answer = offers.all_changes(before.offers, (_, _, later) => {
       later?.status is not some(:signed | :declined) or later?.amount.owner == tx.user_id
@@ -246,14 +247,16 @@ pub State is saved_state.Stored {
       later?.status != Status.lapsed or tx.role >= staff_role
     })
 
-    tx.guard_rule("only staff let an offer lapse", lapsed_by_staff)
+    kept_lapsed_by_staff = tx.keeps_rule("only staff let an offer lapse", lapsed_by_staff)
+    proved require kept_lapsed_by_staff
 
     signed_in_time = offers.all_changes(before.offers, ((id, _), _, later) => {
       later?.status != Status.signed
         or (auctions.get(id) is some(auction) and not auction.terms.have_run_out(tx.now))
     })
 
-    tx.guard_rule("a contract is signed before its last day", signed_in_time)
+    kept_signed_in_time = tx.keeps_rule("a contract is signed before its last day", signed_in_time)
+    proved require kept_signed_in_time
 
     changed = changed_auctions(before, after)
     within_budget = changed.all(id => after.is_within_budget(id, sealed => {
