@@ -35,8 +35,7 @@ fn list(caller: SignedIn<Text>, request: Request, wanted: Wanted) -> OwnPlots {
 
 pub fn own_plots(state: State, caller: SignedIn<Text>, wanted: Wanted) -> OwnPlots {
   page = page_of(state.plots, caller.id, wanted)
-  plots = page.items.map(((key, plot)) => own_plot(state, caller, key, plot))
-  OwnPlots { plots, next: page.next }
+  OwnPlots { plots: page.items.map(key => own_plot(state, caller, key)), next: page.next }
 }
 
 // It's given just the plots, so that no price can affect which of them are on a page.
@@ -44,15 +43,14 @@ fn page_of(
   plots: store.Table<PlotKey, Plot, store.InMemory, PlotIndexes>,
   grower: Str,
   wanted: Wanted,
-) -> store.Page<(PlotKey, Plot)> {
-  claim every (key, _) in result.items { plots.row(key)?.grower == grower }
+) -> store.Page<PlotKey> {
+  claim every key in result.items { plots.row(key)?.grower == grower }
 
-  plots
-    .all_with_key(it => it.grower, grower)
-    .page(wanted.from, wanted.limit, (key, plot) => (key, plot))
+  plots.all_with_key(it => it.grower, grower).page(wanted.from, wanted.limit, (key, _) => key)
 }
 
-fn own_plot(state: State, caller: SignedIn<Text>, key: PlotKey, plot: Plot) -> OwnPlot {
+fn own_plot(state: State, caller: SignedIn<Text>, key: PlotKey) -> OwnPlot {
+  plot = state.plots.get(key) else panic("a page has only plots that are stored")
   auction = state.auctions.get(key.0) else panic("an auction is never removed")
   OwnPlot {
     auction: key.0,

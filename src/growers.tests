@@ -1,5 +1,5 @@
 import server/scenarios
-import ./scenes { open_auction, sign_up, with_server }
+import ./scenes { open_auction, sign_up, valley, with_server }
 
 test "a grower names, changes and withdraws a price, which staff don't see" with scenarios {
   with_server(() => {
@@ -45,5 +45,21 @@ test "a bid outlasts a correction, but not a change of grower or the plot's remo
     expect auction.fund.delete(auction.plot("a")).status() == 204
     auction.enter("a", "budi", [])
     expect auction.map().json_at("plots.0.has_bid") == "false"
+  })
+}
+
+test "a grower's pages have each of their plots once, with its own price and offer" with scenarios {
+  with_server(() => {
+    (auction, _, budi) = valley(96)
+    _ = auction.close()
+    _ = auction.settle(budi, "f", "sign")
+
+    first = budi.get("/my/plots?limit=2")
+    second = budi.get("/my/plots?limit=2&from={first.text_at("next")}")
+    expect first.int_at("plots.size") == 2 and second.int_at("plots.size") == 1
+    expect not second.contains("next")
+    expect first.text_at("plots.0.plot") == "d" and first.int_at("plots.0.price") == 20
+    expect first.json_at("plots.1.offer") == `{"status":"open","amount":21}`
+    expect second.json_at("plots.0.offer") == `{"status":"signed","amount":22}`
   })
 }
