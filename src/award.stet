@@ -76,6 +76,7 @@ pub spec fn money_left(state: State, id: Text) -> Int {
 
 // Whether this is the stage that the auction's rows call for.
 pub spec fn is_due(state: State, id: Text, stage: Stage) -> Bool {
+  opaque
   money = money_left(state, id)
   match stage {
     :awarded(chain, _) => is_cheapest(state, id, chain) and total_price(state, id, chain) <= money

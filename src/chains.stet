@@ -20,6 +20,8 @@ pub fn cheapest(land: [Site]) -> Trail? {
   while cheapest_where(labels, (_, label) => label.is_due) is some(plot) {
     // These two are all that the proof needs. The order of the visits only matters for speed.
     invariant are_sound(land, labels)
+
+    // So when no label is due any more, no step anywhere could improve one.
     invariant every each in 0..land.size { is_passed_on(land, labels, each) }
 
     visit(land, edit labels, plot)

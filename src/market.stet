@@ -39,6 +39,9 @@ pub fn carry_out(edit state: State, id: Str, decision: Decision) -> Bool {
   Decision { market, plan } = decision
   if market_of(state, id) != market { return false }
 
+  // So the decision is as good as one made now.
+  prove market.describes(state, id)
+
   stage = market.stage_for(plan)
   prove award.is_due(state, id, stage) by { stage_is_due(decision, state, id, stage) }
 

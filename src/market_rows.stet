@@ -2,7 +2,9 @@
 part of market
 
 fn market_of(state: State, id: Str) -> Market {
-  claim if succeeds { result.describes(state, id) }
+  claim if succeeds {
+    state.auctions.row(id) is not none and result.describes(state, id)
+  }
 
   lots = usable_lots(state, id)
   borders = borders_of(lots)
@@ -58,7 +60,9 @@ fn usable_lots(state: State, id: Str) -> List<Lot> {
 }
 
 fn money_left(state: State, id: Str) -> Int {
-  claim if succeeds { result == award.money_left(state, id) }
+  claim if succeeds {
+    state.auctions.row(id) is not none and result == award.money_left(state, id)
+  }
 
   offers = state.offers.all().under(id).values()
   spent = offers.sum(offer => if offer.status is :signed { Int(unseal(offer.amount)) } else { 0 })
