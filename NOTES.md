@@ -7,6 +7,8 @@
   unsigned offer is withdrawn. So the fund can be left paying for part of a corridor.
 - **May a plot be paid for again once its contract has run out?** For now it never is.
 - **Does bidding close at a set time?** For now it closes when staff say so.
+- **May a grower learn anything of others' prices from their own offers?** Getting an offer, or
+  losing one, shows roughly how their price compares. That's taken to be allowed.
 
 ## Rules that must always hold
 1. Offers are only open while they and the signed contracts form an unbroken corridor of mature
@@ -28,7 +30,8 @@
   It then moves on to the next narrowest parts. That's greedy, so some other choice may be wider.
   Money that can widen none of them isn't spent.
 - Each new plan starts afresh from the signed contracts, so it may withdraw an unsigned offer, and
-  a later plan may make it again. A plot that was declined or lapsed is out of that auction.
+  a later plan may make it again. A plot that was declined or lapsed gets no more offers in that
+  auction, though the auction may still use it for free if it's later signed in another.
 - After closing, a budget can't be cut, and can only be set while there's no corridor.
 - A plot's id means the same land in every auction. An auction can't use a plot that's under offer
   in another. One that's signed in another is used for free if that contract lasts at least as

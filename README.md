@@ -67,23 +67,56 @@ Money is in whole rupiah. `…` stands for `/auctions/:id`.
 
 ## How the rules are kept
 
-**Proved**
-- Of the plots and prices that it's given, the planner picks a chain that joins the forests, and no
-  other chain is cheaper. It never turns down an auction in which a chain is affordable. Its plan
-  includes every plot of that chain, and buys no plot twice. Reading those plots from the stored
-  map, and the widening, are only tested.
-- Whichever route makes an offer, it's for exactly the price that was bid, and stays so.
-- No route changes an auction's terms, or its plots and bids once it has closed.
-- Only the planner, the store's rules and two other functions can open a stored price. One of the
-  two opens it for the grower who named it. The other opens an open or signed offer for staff.
+The proofs take the store's and the other libraries' word for what they do, and say nothing of a
+request that panics, which saves nothing.
+
+**Proved of each plan that's saved** (src/award.stet has the exact terms)
+- An awarded chain joins the forests through mature plots on the stored map, and no other chain
+  that the auction could use costs less at the stored prices. Each of its plots is under offer, or
+  under a contract that lasts long enough.
+- `over_budget` means that the cheapest chain costs exactly `shortfall` more than is left, and
+  `no_chain` that there's none. Either way, no offer stays open.
+- Its offers are only for plots that have a bid, haven't been declined or lapsed in this auction,
+  and aren't under contract or under offer in another. It changes no other auction's offers.
+
+That stops at the function that saves a plan. That the routes call it, and that it goes ahead when
+nothing has changed, is only tested. So are the width and the choice of plots that widen the chain.
+
+**Proved of every route**
+- An offer is made only for a mature plot. It's for exactly the price that was bid, and stays so.
+- An offer starts out open. Only an open one is signed, declined, lapsed or withdrawn, only a
+  withdrawn one is opened again, and none is removed. A signed contract never changes.
+- Only staff let an offer lapse, and no contract is signed once its last day has begun.
+- An auction's terms never change, nor its plots and bids once it has closed. After that its budget
+  is never cut, and doesn't change while it has a corridor.
+- Nobody saves a bid in someone else's name.
+
+**Proved of prices**
+- Only the planning code, the store's rules and two other functions can open a stored price. One of
+  the two opens it for the grower who named it, and the other opens an open or signed offer for
+  staff. Both give exactly the price that was sealed.
+- Given a grower's own bids and offers, nobody else's bid or offer, and no budget, chain or
+  shortfall, makes a difference to their `GET /my/plots` or `GET /auctions/:id`, or to whether and
+  how their bid, withdrawal, signature or decline is refused for what's stored.
+
+That second proof (src/privacy.stet) covers the functions that those handlers call. It leaves out
+the handlers themselves, `GET /auctions`, and how long a reply takes, including a plan's 503. And
+whether a grower gets an offer does depend on what others asked, as in any auction.
 
 **Checked on every change,** which isn't saved if it breaks one of these
 - Offers are only open while they and the signed contracts form a whole corridor of mature plots.
+  Another auction's contract counts only if it lasts as long as this one needs.
 - An auction's open offers and signed contracts are within its budget.
 - A plot has at most one open offer or signed contract, over all auctions.
-- A bid is from its plot's grower, only they sign for it, and a signed contract never changes.
+- A bid is from its plot's grower, and only they sign or decline its offer.
+- Staff have no plots.
 
 **Only tested**
-- Widths, widening and rerouting, against a model that tries every set of plots on small maps.
-- That no reply tells a grower anything of another's losing price, and who may use each route.
-- Bids, signatures, declines and closings that race, and crashes and disk faults as plans are saved.
+- Widths and widening, against a model that tries every set of plots on small maps. No money goes
+  on a plot that widens nothing, and what's left can't widen any narrowest part, or the next.
+- Closings, answers and raised budgets in three auctions that share their land, against that model.
+- That no reply of any route tells a grower anything of another's price: before closing, through
+  reroutes, a raised budget and a second auction, and whatever becomes of an offer for it.
+- Who may use each route, what the replies show, and that a token is dead after logout.
+- Bids, signatures, declines, closings and appointments that race, and crashes and disk faults as
+  plans are saved.
