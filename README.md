@@ -67,8 +67,8 @@ Money is in whole rupiah. `…` stands for `/auctions/:id`.
 
 ## How the rules are kept
 
-The proofs take the store's and the other libraries' word for what they do, and say nothing of a
-request that panics, which saves nothing.
+The proofs take the store's and the other libraries' word for what they do, and don't rule out a
+panic. A change that panics isn't saved.
 
 **Proved of each plan that's saved** (src/award.stet has the exact terms)
 - An awarded chain joins the forests through mature plots on the stored map, and no other chain
