@@ -128,3 +128,25 @@ test "a contract that would delay no harvest can't be signed" with scenarios {
     expect auction.settle(ani, "a", "sign").text_at("error") == "expired"
   })
 }
+
+test "an offer that can no longer be signed doesn't make a later corridor dearer" with scenarios {
+  with_server(() => {
+    (earlier, (later, ani, _)) = (open_auction(50, "2027-03-02"), valley(70))
+    earlier.enter("b", "ani", [], ["first", "second"])
+    _ = earlier.bid(ani, "b", 10)
+    _ = earlier.close()
+    wait(day)
+    _ = later.close()
+    expect later.offers() == "a:open b:open c:open"
+  })
+}
+
+test "closing after the last day makes no offer" with scenarios {
+  with_server(() => {
+    (auction, ani) = (open_auction(50, "2027-03-02"), sign_up("ani"))
+    auction.enter("a", "ani", [], ["first", "second"])
+    _ = auction.bid(ani, "a", 10)
+    wait(day)
+    expect auction.close().status() == 204 and auction.offers() == ""
+  })
+}
