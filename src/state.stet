@@ -258,6 +258,14 @@ pub State is saved_state.Stored {
     kept_signed_in_time = tx.keeps_rule("a contract is signed before its last day", signed_in_time)
     proved require kept_signed_in_time
 
+    made_in_time = offers.all_changes(before.offers, ((id, _), _, later) => {
+      later?.status != Status.open
+        or (auctions.get(id) is some(auction) and not auction.terms.have_run_out(tx.now))
+    })
+
+    kept_made_in_time = tx.keeps_rule("an offer is made while it can be signed", made_in_time)
+    proved require kept_made_in_time
+
     changed = changed_auctions(before, after)
     within_budget = changed.all(id => after.is_within_budget(id, sealed => {
       sealed.read(private_rows.read_as(sealed.owner)) else panic("a price's owner can read it")

@@ -154,6 +154,13 @@ test "a contract is signed before its last day" {
   expect not is_allowed(awarded(), now: midnight, state => set_offer(edit state, "b", :signed))
 }
 
+test "an offer is made while it can be signed" {
+  before = with_spare_plot(each(none, some(Status.withdrawn)))
+  midnight = time.parse("2040-01-01T00:00:00Z") else panic("not a time")
+  expect is_allowed(before, now: midnight - 1ms, state => set_offer(edit state, "d", :open))
+  expect not is_allowed(before, now: midnight, state => set_offer(edit state, "d", :open))
+}
+
 test "only a mature plot gets an offer" {
   var before = with_spare_plot(each(none, some(Status.withdrawn)))
   expect is_allowed(before, state => set_offer(edit state, "d", :open))
