@@ -36,7 +36,9 @@
 - A plot's id means the same land in every auction. An auction can't use a plot that's under offer
   in another. One that's signed in another is used for free if that contract lasts at least as
   long, and otherwise can't be used.
-- An offer can't be signed from the start of its `uncut_until` day, in UTC.
+- An offer can't be made or signed from the start of its `uncut_until` day, in UTC. From then, a
+  closing, decline, lapse or new budget makes the auction `expired`, which withdraws its open offers.
+  So does a plan for another auction that has the plot of one of those offers.
 - Staff see a price only while it's offered or signed, and a shortfall if there's no corridor.
   Growers see neither the budget nor anyone else's plots or offers.
 - Staff can't have plots, and someone who has plots can't be made staff.

@@ -84,7 +84,7 @@ pub spec fn is_due(state: State, id: Text, stage: Stage) -> Bool {
       is_cheapest(state, id, chain) and total_price(state, id, chain) == money + shortfall
     }
     :no_chain => every chain: List<Text> { not joins_forests(state, id, chain) }
-    :bidding | :closing => false
+    :bidding | :closing | :expired => false
   }
 }
 
@@ -109,6 +109,14 @@ pub spec fn is_fair_change(before: State, after: State, id: Text, key: PlotKey) 
   } else {
     later == earlier
   }
+}
+
+// Apart from offers, a plan changes only its own auction's stage. So it can't raise the budget.
+pub spec fn leaves_the_rest(before: State, after: State, id: Text) -> Bool {
+  identical(after, State { ..before, auctions: after.auctions, offers: after.offers })
+    and after.auctions.differs_only_at(before.auctions, id)
+    and after.auctions.row(id)?.terms == before.auctions.row(id)?.terms
+    and after.auctions.row(id)?.budget == before.auctions.row(id)?.budget
 }
 
 // Each plot of an awarded chain is under contract or under offer. With no chain, nothing is

@@ -36,6 +36,8 @@ pub fn carry_out(edit state: State, id: Str, decision: Decision) -> Bool {
     every key: PlotKey { award.is_fair_change(old state, state, id, key) }
   }
 
+  claim award.leaves_the_rest(old state, state, id)
+
   Decision { market, plan } = decision
   if market_of(state, id) != market { return false }
 
@@ -76,7 +78,7 @@ fn Market.stage_for(self, plan: Plan) -> Stage {
   }
 }
 
-fn withdraw_open_offers(edit state: State, id: Str) {
+pub fn withdraw_open_offers(edit state: State, id: Str) {
   claim identical(state, State { ..old state, offers: state.offers })
   claim every key: PlotKey {
     earlier = (old state).offers.row(key)

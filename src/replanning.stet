@@ -2,6 +2,7 @@
 import error
 import server/http { Request, Response }
 import server/saved_state
+import ./expiry
 import ./market { Decision }
 import ./state { database, State }
 
@@ -10,7 +11,8 @@ pub const slow = http.Options { time_limit: 120s }
 
 const out_of_date = 412
 
-// Makes `change` and plans the auction again, in one transaction, and responds with 204.
+// Makes `change` and plans the auction again, in one transaction, and responds with 204. From its
+// last day, the auction is ended instead.
 //
 // Every other writer would wait for a plan that was made inside the transaction. So it's made
 // first, on a copy, and made again if something that it depends on has changed in the meantime.
@@ -22,9 +24,16 @@ pub fn write(
   change: pure fn(edit State) fails error.Error,
 ) -> Response {
   loop {
-    decision = database.read(request, state => decide_after(state, id, change))
+    now = Clock.now()
+    decision = database.read(request, state => decide_after(state, id, now, change))
     response = database.write(request, caller, (state, tx) => {
       change(edit state)
+      if state.auction(id).terms.have_run_out(tx.now) {
+        expiry.end(edit state, id)
+        return http.empty(204)
+      }
+
+      expiry.free_plots(edit state, id, tx.now)
       if decision is some(made) and market.carry_out(edit state, id, made) {
         return http.empty(204)
       }
@@ -39,10 +48,16 @@ pub fn write(
 
 // Returns none if the change is refused. It's left to the write to say so, since only that knows
 // whether the request repeats one that has already succeeded.
-fn decide_after(state: State, id: Str, change: pure fn(edit State) fails error.Error) -> Decision? {
+fn decide_after(
+  state: State,
+  id: Str,
+  now: Moment,
+  change: pure fn(edit State) fails error.Error,
+) -> Decision? {
   var changed = copy state
 
   // allow(lost-edit): this is a dry run
   change(edit changed) catch _ { return none }
+  expiry.free_plots(edit changed, id, now)
   market.decide(changed, id)
 }

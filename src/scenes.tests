@@ -95,7 +95,10 @@ pub fn TestAuction.offers(self) -> Text {
 //
 //     first   | a 10 | b 11 | c 12 |  second     Ani
 //     forest  | d 20 | e 21 | f 22 |  forest     Budi
-pub fn valley(budget: Int, uncut_until: Str = "2040-01-01") -> (TestAuction, TestClient, TestClient) {
+pub fn valley(
+  budget: Int,
+  uncut_until: Str = "2040-01-01",
+) -> (TestAuction, TestClient, TestClient) {
   (auction, ani, budi) = (open_auction(budget, uncut_until), sign_up("ani"), sign_up("budi"))
   auction.enter("a", "ani", ["b", "d"], ["first"])
   auction.enter("b", "ani", ["c", "e"])

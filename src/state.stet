@@ -47,6 +47,7 @@ pub type Stage =
   | awarded(chain: List<Text>, width: Int)
   | over_budget(shortfall: Int)
   | no_chain
+  | expired  // Its last day has come, so it makes no more offers.
 
 pub fn Stage.label(self) -> Text {
   match self {
@@ -55,6 +56,7 @@ pub fn Stage.label(self) -> Text {
     :awarded(_, _) => "awarded"
     :over_budget(_) => "over_budget"
     :no_chain => "no_chain"
+    :expired => "expired"
   }
 }
 
@@ -282,7 +284,7 @@ fn Auction.allows_budget(self, budget: Money) -> Bool {
   match @stage {
     :bidding => true
     :awarded(_, _) => budget == @budget
-    :closing | :over_budget(_) | :no_chain => budget >= @budget
+    :closing | :over_budget(_) | :no_chain | :expired => budget >= @budget
   }
 }
 
