@@ -88,3 +88,13 @@ test "whatever fails during closing, sending it again finishes the job" with sce
     expect auction.offers() == "a:open b:open c:open"
   })
 }
+
+test "a closing that's refused for its idempotency key leaves the bidding open" with scenarios {
+  with_server(() => {
+    (auction, ani, _) = valley(60)
+    fund = auction.fund.with_header("idempotency-key", "used")
+    expect fund.put("{auction.path}/budget", `{"budget":70}`).status() == 204
+    expect fund.post("{auction.path}/close", "").text_at("error") == "key_reused"
+    expect auction.bid(ani, "a", 15).status() == 204
+  })
+}
