@@ -23,6 +23,11 @@ pub fn write(
   id: Str,
   change: pure fn(edit State) fails error.Error,
 ) -> Response {
+  // No plan is made for a request that the store would refuse, or answer as a repeat.
+  claim before saved_state.Database.read {
+    last saved_state.Database.write returned response and response.status == out_of_date
+  }
+
   loop {
     now = Clock.now()
     decision = database.read(request, state => decide_after(state, id, now, change))

@@ -1,6 +1,8 @@
 import server/scenarios { Call, day, TestClient, wait }
 import ./scenes { open_auction, TestAuction, valley, with_server }
 
+const key = "the last request"
+
 // Each request that calls for a plan.
 type Occasion = close | decline | lapse | set_budget
 
@@ -9,11 +11,13 @@ fn lead_up_to(occasion: Occasion, auction: TestAuction, ani: TestClient) -> Call
   if occasion is :close { _ = ani.delete("{auction.plot("b")}/bid") } else { _ = auction.close() }
   if occasion is :set_budget { _ = auction.settle(ani, "b", "decline") }
 
+  fund = auction.fund.with_header("idempotency-key", key)
+  grower = ani.with_header("idempotency-key", key)
   match occasion {
-    :close => auction.fund.new_request("POST", "{auction.path}/close", "")
-    :decline => ani.new_request("POST", "{auction.plot("b")}/decline", "")
-    :lapse => auction.fund.new_request("POST", "{auction.plot("b")}/lapse", "")
-    :set_budget => auction.fund.new_request("PUT", "{auction.path}/budget", `{"budget":70}`)
+    :close => fund.new_request("POST", "{auction.path}/close", "")
+    :decline => grower.new_request("POST", "{auction.plot("b")}/decline", "")
+    :lapse => fund.new_request("POST", "{auction.plot("b")}/lapse", "")
+    :set_budget => fund.new_request("PUT", "{auction.path}/budget", `{"budget":70}`)
   }
 }
 
@@ -49,5 +53,20 @@ test "from its last day, whatever would plan an auction ends it" with scenarios 
     expect request.send().status() == 204
     expect not auction.offers().contains("open")
     expect auction.corridor().text_at("stage") == "expired"
+  })
+}
+
+test "a request that's refused for its idempotency key changes nothing" with scenarios {
+  with_server(() => {
+    (auction, ani, _) = valley(70)
+    request = lead_up_to(each(Occasion.all), auction, ani)
+    other = open_auction(50)
+    other.enter("z", "ani", [])
+    expect other.bid(ani.with_header("idempotency-key", key), "z", 5).status() == 204
+    expect other.fund.with_header("idempotency-key", key).delete(other.plot("z")).status() == 204
+
+    before = auction.corridor().body
+    expect request.send().text_at("error") == "key_reused"
+    expect auction.corridor().body == before
   })
 }
