@@ -16,17 +16,22 @@ pub fn add_routes(edit router: http.Router<Text>) {
 // Bidding is stopped in a change of its own, or a grower could put off the plan for ever by
 // changing a price. If the request is cut short after that, sending it again finishes the job.
 fn close(staff: Staff<Text>, request: Request, id: Str) -> Response {
-  database.change(staff, (state, _) => {
-    if not state.is_bidding(id) { return }
-    check_map(state, id)
-    _ = state.auctions.update(id, auction => auction.stage = :closing)
-  })
+  // `database.change` doesn't look at the request's idempotency key.
+  earlier = replanning.rehearse(request, staff, state => stop_bidding(edit state, id))
+  if earlier is some(response) { return response }
+  database.change(staff, (state, _) => stop_bidding(edit state, id))
 
   replanning.write(request, staff, id, state => {
     if state.auction(id).stage is not :closing {
       fail error.conflict("bidding has closed", code: "closed")
     }
   })
+}
+
+fn stop_bidding(edit state: State, id: Str) {
+  if not state.is_bidding(id) { return }
+  check_map(state, id)
+  _ = state.auctions.update(id, auction => auction.stage = :closing)
 }
 
 // Closing can't be undone, so a map that's plainly unfinished is refused.

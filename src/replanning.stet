@@ -9,7 +9,24 @@ import ./state { database, State }
 // The options for a route that calls `write`.
 pub const slow = http.Options { time_limit: 120s }
 
-const out_of_date = 412
+// The status of a write that was rolled back, to be made again. No client is sent it.
+const not_yet = 412
+
+// Tries a change without saving it, and fails if it's refused. If the request repeats one that has
+// succeeded, this returns that one's response.
+pub fn rehearse(
+  request: Request,
+  caller: any saved_state.Author,
+  change: pure fn(edit State) fails error.Error,
+) -> Response? {
+  response = database.write(request, caller, (state, tx) => {
+    change(edit state)
+    tx.rollback()
+    http.empty(not_yet)
+  })
+
+  if response.status == not_yet { none } else { response }
+}
 
 // Makes `change` and plans the auction again, in one transaction, and responds with 204. From its
 // last day, the auction is ended instead.
@@ -25,12 +42,11 @@ pub fn write(
 ) -> Response {
   // No plan is made for a request that the store would refuse, or answer as a repeat.
   claim before saved_state.Database.read {
-    last saved_state.Database.write returned response and response.status == out_of_date
+    last saved_state.Database.write returned response and response.status == not_yet
   }
 
+  var decision: Decision? = none
   loop {
-    now = Clock.now()
-    decision = database.read(request, state => decide_after(state, id, now, change))
     response = database.write(request, caller, (state, tx) => {
       change(edit state)
       if state.auction(id).terms.have_run_out(tx.now) {
@@ -44,10 +60,12 @@ pub fn write(
       }
 
       tx.rollback()
-      http.empty(out_of_date)
+      http.empty(not_yet)
     })
 
-    if response.status != out_of_date { return response }
+    if response.status != not_yet { return response }
+    now = Clock.now()
+    decision = database.read(request, state => decide_after(state, id, now, change))
   }
 }
 
