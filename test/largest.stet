@@ -87,6 +87,27 @@ fn enter_wedge(fund: web.Client, grower: web.Client, id: Str) {
   })
 }
 
+// Signs the other offers one by one, more often than a plan can be made.
+fn sign_until_declined(fund: web.Client, grower: web.Client, id: Str, refused: Str) {
+  loop {
+    offers = fund.get_json<Corridor>("/auctions/{id}/corridor").offers
+    if offers.has(Offer { plot: refused, status: "declined" }) { return }
+    plot = offers.first_where(offer => offer.status == "open" and offer.plot != refused)?.plot
+      else panic("a decline had to wait for every other offer to be signed")
+
+    reply = grower.send("/auctions/{id}/plots/{plot}/sign", web.Request { method: "POST" })
+    status = match reply.status() {
+      204 => "signed"
+      409 => "withdrawn"
+      else => panic("a signature wasn't answered")
+    }
+
+    saved = fund.get_json<Corridor>("/auctions/{id}/corridor").offers
+    if not saved.has(Offer { plot, status }) { panic("a signature got the wrong answer") }
+    _ = tasks.sleep(200ms)
+  }
+}
+
 fn main() {
   var server = start()
   (fund, ani) = (signed_in("/login", "fund"), signed_in("/join", "ani"))
@@ -112,7 +133,10 @@ fn main() {
   chain = fund.get_json<Corridor>("/auctions/{id}/corridor").chain
   (kept, refused) = (chain[1], chain[chain.size / 2])
   _ = ani.post("/auctions/{id}/plots/{kept}/sign", :empty)
-  _ = ani.post("/auctions/{id}/plots/{refused}/decline", :empty)
+  _ = tasks.all(
+    () => ani.post("/auctions/{id}/plots/{refused}/decline", :empty),
+    () => sign_until_declined(fund, ani, id, refused),
+  )
 
   _ = exec.stop(server, :kill, 0s)
   server = start()
