@@ -9,6 +9,7 @@ import server/http
 import server/members
 import server/private_rows
 import server/saved_state
+import server/store
 import ./access
 import ./accounts
 import ./auctions
@@ -18,7 +19,8 @@ import ./market
 import ./offers
 import ./plots
 import ./privacy
-import ./state { admin_role, database, staff_role }
+import ./state { admin_role, database, Offer, OfferIndexes, PlotKey, staff_role }
+import ./turns
 
 // These are the only functions that can open a sealed price.
 claim never uses private_rows.read_as except [
@@ -28,6 +30,13 @@ claim never uses private_rows.read_as except [
   market.carry_out,
   state.State.rules,
 ]
+
+type Offers = store.Table<PlotKey, Offer, store.InMemory, OfferIndexes>
+
+// Nothing changes an offer while a plan is being made.
+claim before market.decide inside turns.run { true }
+claim before Offers.put inside turns.run { true }
+claim before Offers.update inside turns.run { true }
 
 fn add_routes(edit router: http.Router<Text>) {
   accounts.add_routes(edit router)
