@@ -62,9 +62,9 @@ Money is in whole rupiah. `…` stands for `/auctions/:id`.
 - `GET /auctions` and `GET /my/plots` come in pages. Pass a reply's `next` as `?from=`.
 - An auction has up to 2,000 plots, and each lists up to 16 neighbors. A plot's id is up to 64 of
   `a-z0-9.-`. A price is from 1 to 4,000,000,000.
-- A plan for 2,000 plots usually takes under a second, and about 15 s for the worst map that we
-  tried. It starts again if someone answers an offer meanwhile, and gives up with 503 after two
-  minutes. Send the request again then.
+- A plan for 2,000 plots usually takes under a second, and about 45 s for the worst map that we
+  tried. Plans and signatures take turns, over all auctions. A request gives up with 503 after 90 s
+  of waiting for its turn, or two minutes in all. Send it again then.
 
 ## How the rules are kept
 

@@ -7,12 +7,13 @@ import server/verbs { Verbs }
 import ./paging { Wanted }
 import ./replanning
 import ./state { Auction, database, Money, Name, State, Terms, Years }
+import ./turns
 
 pub fn add_routes(edit router: http.Router<Text>) {
   router.read("GET /auctions", list)
   router.read("GET /auctions/:id", show)
   router.write("POST /auctions", create)
-  router.with(replanning.slow, group => group.write("PUT /auctions/:id/budget", set_budget))
+  router.with(turns.slow, group => group.write("PUT /auctions/:id/budget", set_budget))
 }
 
 data NewAuction is Json {

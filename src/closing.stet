@@ -7,17 +7,18 @@ import ./access
 import ./accounts
 import ./replanning
 import ./state { database, Forest, State, Status }
+import ./turns
 
 pub fn add_routes(edit router: http.Router<Text>) {
   router.read("GET /auctions/:id/corridor", show_corridor)
-  router.with(replanning.slow, group => { group.write("POST /auctions/:id/close", close) })
+  router.with(turns.slow, group => { group.write("POST /auctions/:id/close", close) })
 }
 
 // Bidding is stopped in a change of its own, or a grower could put off the plan for ever by
 // changing a price. If the request is cut short after that, sending it again finishes the job.
 fn close(staff: Staff<Text>, request: Request, id: Str) -> Response {
   // `database.change` doesn't look at the request's idempotency key.
-  earlier = replanning.rehearse(request, staff, state => stop_bidding(edit state, id))
+  earlier = turns.rehearse(request, staff, (state, _) => stop_bidding(edit state, id))
   if earlier is some(response) { return response }
   database.change(staff, (state, _) => stop_bidding(edit state, id))
 

@@ -6,20 +6,28 @@ import server/verbs { Verbs }
 import ./access
 import ./replanning
 import ./state { database, PlotId, PlotKey, State, Status }
+import ./turns
 
 pub fn add_routes(edit router: http.Router<Text>) {
-  router.write("POST /auctions/:id/plots/:plot/sign", sign)
-  router.with(replanning.slow, group => {
+  router.with(turns.slow, group => {
+    group.write("POST /auctions/:id/plots/:plot/sign", sign)
     group.write("POST /auctions/:id/plots/:plot/decline", decline)
     group.write("POST /auctions/:id/plots/:plot/lapse", lapse)
   })
 }
 
 fn sign(caller: SignedIn<Text>, request: Request, id: Str, plot: PlotId) -> Response {
-  database.write(request, caller, (state, tx) => {
-    sign_own(edit state, caller, (id, plot), tx.now)
-    http.empty(204)
-  })
+  turns.run(
+    request,
+    caller,
+    (state, now) => sign_own(edit state, caller, (id, plot), now),
+    () => {
+      database.write(request, caller, (state, tx) => {
+        sign_own(edit state, caller, (id, plot), tx.now)
+        http.empty(204)
+      })
+    },
+  )
 }
 
 pub fn sign_own(edit state: State, caller: SignedIn<Text>, key: PlotKey, now: Moment) {

@@ -5,36 +5,28 @@ import server/saved_state
 import ./expiry
 import ./market { Decision }
 import ./state { database, State }
-
-// The options for a route that calls `write`.
-pub const slow = http.Options { time_limit: 120s }
-
-// The status of a write that was rolled back, to be made again. No client is sent it.
-const not_yet = 412
-
-// Tries a change without saving it, and fails if it's refused. If the request repeats one that has
-// succeeded, this returns that one's response.
-pub fn rehearse(
-  request: Request,
-  caller: any saved_state.Author,
-  change: pure fn(edit State) fails error.Error,
-) -> Response? {
-  response = database.write(request, caller, (state, tx) => {
-    change(edit state)
-    tx.rollback()
-    http.empty(not_yet)
-  })
-
-  if response.status == not_yet { none } else { response }
-}
+import ./turns { not_yet }
 
 // Makes `change` and plans the auction again, in one transaction, and responds with 204. From its
 // last day, the auction is ended instead.
-//
+pub fn write(
+  request: Request,
+  caller: any saved_state.Author,
+  id: Str,
+  change: pure fn(edit State) fails error.Error,
+) -> Response {
+  turns.run(
+    request,
+    caller,
+    (state, _) => change(edit state),
+    () => { plan_and_save(request, caller, id, change) },
+  )
+}
+
 // Every other writer would wait for a plan that was made inside the transaction. So it's made
 // first, on a copy, and made again if something that it depends on has changed in the meantime.
-// Each repeat follows an answer to an offer or an act of staff, so nobody can keep that up.
-pub fn write(
+// During a turn, that only happens if another auction's last day begins.
+fn plan_and_save(
   request: Request,
   caller: any saved_state.Author,
   id: Str,

@@ -1,12 +1,45 @@
 // Requests that change offers take turns, so that none spoils the plan that another is waiting for.
 // All auctions share one queue, since a plan also depends on other auctions' offers for its plots.
 import error
-import server/http { Response }
+import server/http { Request, Response }
+import server/saved_state
 import server/slots
+import ./state { database, State }
+
+// The options for a route that calls `run`. Once a request has tried a write, it may compute for
+// only 40 times `cpu`, so that has to cover the time limit.
+pub const slow = http.Options { time_limit: 120s, cpu: 3s }
 
 const longest_wait = 90s
 
-pub fn run(request: fn() -> Response fails error.Error) -> Response {
-  slots.run_when_free("offers", () => 1, longest_wait, request)
+// The status of a write that was rolled back, to be made again. No client is sent it.
+pub const not_yet = 412
+
+// Calls `save` in the request's turn. One whose `change` would be refused doesn't join the queue,
+// so an outsider can neither lengthen it nor time a plan by it.
+pub fn run(
+  request: Request,
+  caller: any saved_state.Author,
+  change: pure fn(edit State, Moment) fails error.Error,
+  save: fn() -> Response fails error.Error,
+) -> Response {
+  if rehearse(request, caller, change) is some(response) { return response }
+  slots.run_when_free("offers", () => 1, longest_wait, save)
     else fail error.new(503, "a request didn't get its turn in time", code: "busy")
+}
+
+// Tries a change without saving it, and fails if it's refused. If the request repeats one that has
+// succeeded, this returns that one's response.
+pub fn rehearse(
+  request: Request,
+  caller: any saved_state.Author,
+  change: pure fn(edit State, Moment) fails error.Error,
+) -> Response? {
+  response = database.write(request, caller, (state, tx) => {
+    change(edit state, tx.now)
+    tx.rollback()
+    http.empty(not_yet)
+  })
+
+  if response.status == not_yet { none } else { response }
 }
