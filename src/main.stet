@@ -31,6 +31,9 @@ claim never uses private_rows.read_as except [
   state.State.rules,
 ]
 
+// Nor can an index have one, since any code could search that.
+claim never uses private_rows.Private.read_for_index
+
 type Offers = store.Table<PlotKey, Offer, store.InMemory, OfferIndexes>
 
 // Nothing changes an offer while a plan is being made.
