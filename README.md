@@ -61,7 +61,7 @@ Money is in whole rupiah. `…` stands for `/auctions/:id`.
   `uncut_until` day, a request that would plan it makes it `expired`.
 - `GET /auctions` and `GET /my/plots` come in pages. Pass a reply's `next` as `?from=`.
 - An auction has up to 2,000 plots, and each lists up to 16 neighbors. A plot's id is up to 64 of
-  `a-z0-9.-`. A price is from 1 to 4,000,000,000.
+  `a-z0-9.-`, other than `.` and `..`. A price is from 1 to 4,000,000,000.
 - A plan for 2,000 plots usually takes under a second, and about 45 s for the worst map that we
   tried. Plans and signatures take turns, over all auctions. A request gives up with 503 after 90 s
   of waiting for its turn, or two minutes in all. Send it again then.
@@ -78,30 +78,34 @@ panic. A change that panics isn't saved.
 - `over_budget` means that the cheapest chain costs exactly `shortfall` more than is left, and
   `no_chain` that there's none. Either way, no offer stays open.
 - Its offers are only for plots that have a bid, haven't been declined or lapsed in this auction,
-  and aren't under contract or under offer in another. It changes no other auction's offers.
+  and aren't under contract or under offer in another. Apart from those offers and its stage, it
+  changes nothing.
+- Before it's made, the only offers that are withdrawn in other auctions are past their last day.
 
 That stops at the function that saves a plan. That the routes call it, and that it goes ahead when
 nothing has changed, is only tested. So are the width and the choice of plots that widen the chain.
 
 **Proved of every route**
-- An offer is made only for a mature plot. It's for exactly the price that was bid, and stays so.
+- An offer is made only for a mature plot, and before the auction's last day. It's for exactly the
+  price that was bid, and stays so.
 - An offer starts out open. Only an open one is signed, declined, lapsed or withdrawn, only a
   withdrawn one is opened again, and none is removed. A signed contract never changes.
 - Only staff let an offer lapse, and no contract is signed once its last day has begun.
 - An auction's terms never change, nor its plots and bids once it has closed. After that its budget
   is never cut, and doesn't change while it has a corridor.
 - Nobody saves a bid in someone else's name.
+- Plans are made, and offers changed, only by requests that go through the queue for turns.
 
 **Proved of prices**
 - Only the planning code, the store's rules and two other functions can open a stored price. One of
   the two opens it for the grower who named it, and the other opens an open or signed offer for
-  staff. Both give exactly the price that was sealed.
+  staff. Both give exactly the price that was sealed. Any code can still compare one with a guess.
 - Given a grower's own bids and offers, nobody else's bid or offer, and no budget, chain or
   shortfall, makes a difference to their `GET /my/plots` or `GET /auctions/:id`, or to whether and
   how their bid, withdrawal, signature or decline is refused for what's stored.
 
 That second proof (src/privacy.stet) covers the functions that those handlers call. It leaves out
-the handlers themselves, `GET /auctions`, and how long a reply takes, including a plan's 503. And
+the handlers themselves, `GET /auctions`, and how long a reply takes, including a 503. And
 whether a grower gets an offer does depend on what others asked, as in any auction.
 
 **Checked on every change,** which isn't saved if it breaks one of these
@@ -118,6 +122,9 @@ whether a grower gets an offer does depend on what others asked, as in any aucti
 - Closings, answers and raised budgets in three auctions that share their land, against that model.
 - That no reply of any route tells a grower anything of another's price: before closing, through
   reroutes, a raised budget and a second auction, and whatever becomes of an offer for it.
+- That an offer which can no longer be signed keeps its plot from no other auction.
+- That a decline gets through while others sign, and that a request which is refused for its
+  idempotency key changes nothing.
 - Who may use each route, what the replies show, and that a token is dead after logout.
 - Bids, signatures, declines, closings and appointments that race, and crashes and disk faults as
   plans are saved.
