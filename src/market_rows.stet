@@ -113,8 +113,6 @@ fn borders_of(lots: [Lot]) -> List<List<Int>> {
     invariant every i in 0..at { are_entered(borders, lots, i, lots[i].plot.neighbors) }
 
     for done, code in lot.plot.neighbors {
-      invariant are_real(borders, lots)
-      invariant every i in 0..at { are_entered(borders, lots, i, lots[i].plot.neighbors) }
       invariant are_entered(borders, lots, at, lot.plot.neighbors[..done])
 
       other = positions.get(code) else continue
