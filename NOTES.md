@@ -1,22 +1,21 @@
 # Notes
 
 ## Open questions
-- **What is a corridor's width?** Plots have neighbors but no shapes, so it's taken to be the number
-  of lanes: chains from forest to forest that share no plot. A dead end widens nothing.
-- **What if a decline leaves no corridor within the budget?** Signed contracts stand, and every
-  unsigned offer is withdrawn. So the fund can be left paying for part of a corridor. Widening makes
-  that likelier, as its contracts can use up the money that a reroute needs. The alternative is to
-  offer the widening plots only once the chain is signed.
-- **May a plot be paid for again once its contract has run out?** For now it never is, so no later
-  corridor can use it. The alternative is to pay once for each period.
-- **Does bidding close at a set time?** For now it closes when staff say so.
-- **May a grower learn anything of others' prices from their own offers?** Getting an offer, or
-  losing one, shows roughly how their price compares. That's taken to be allowed. Someone with many
-  plots can decline them in order of price, and so place a rival's between two of their own.
-- **May staff learn a losing price?** They see it while it's under offer, and a shortfall gives the
-  cheapest chain's total, which may be one plot's price. Staff who are dismissed may then have plots.
-- **Who vouches for a grower's account?** Anyone can join under any free name, even one that looks
-  like another's, and staff give out plots by name. A forgotten password can't be reset.
+None.
+
+## Decisions
+- **Widening is offered at closing,** and doesn't wait for the chain to be signed. *Known limit:* if
+  a decline leaves no corridor within the budget, signed contracts stand and every unsigned offer is
+  withdrawn, so the fund can be left paying for part of a corridor. Widening makes that likelier, as
+  its contracts can use up the money that a reroute needs. In 286 trial auctions, waiting would only
+  have cut those left with part of a corridor from 117 to 95.
+- **A corridor's width** is its number of lanes: chains from forest to forest that share no plot.
+- **Bidding closes when staff say so.**
+- **What a grower can infer from their own offers is allowed,** though someone with many plots can
+  decline them in order of price, and so place a rival's between two of their own.
+- **What staff can infer from offers and shortfalls is allowed,** though it may be a losing price.
+- **A declined plot that's later signed in another auction may be used for free.** So may a lapsed
+  one.
 
 ## Rules that must always hold
 1. Offers are only open while they and the signed contracts form an unbroken corridor of mature
@@ -24,11 +23,14 @@
 2. An auction's open offers and signed contracts never cost more than its budget.
 3. The corridor is built on the cheapest chain there is.
 4. No grower is offered less than they asked.
-5. No plot is paid for twice.
+5. No plot is paid for twice for the same time: at any moment it has at most one running contract or
+   offer that can be signed, over all auctions.
 6. A signed contract is never changed or taken back. Only an open offer can be signed, declined or
    lapsed, and only a withdrawn one can be made again.
 7. No grower is ever shown another grower's price.
 8. An offer is only made, and only keeps its plot from other auctions, while it can be signed.
+9. A password is only replaced with that member's own valid code.
+10. No reset code can be read from the log or the saved data.
 
 ## Other rules
 - A plot is mature if its `tree_age` is at least the auction's `mature_age`.
@@ -40,11 +42,16 @@
   Money that can widen none of them isn't spent.
 - Each new plan starts afresh from the signed contracts, so it may withdraw an unsigned offer, and
   a later plan may make it again. A plot that was declined or lapsed gets no more offers in that
-  auction, though the auction may still use it for free if it's later signed in another.
+  auction.
 - After closing, a budget can't be cut, and can only be set while there's no corridor.
 - A plot's id means the same land in every auction. An auction can't use a plot that's under offer
-  in another. One that's signed in another is used for free if that contract lasts at least as
+  in another. One with a running contract in another is used for free if that lasts at least as
   long, and otherwise can't be used.
+- A contract runs until the start of its `uncut_until` day, in UTC. From then it ties up nothing, so
+  another auction may offer for the plot, at the price bid there. It stays `signed`, with its
+  amount, and still counts in its own auction's `committed`.
+- The date alone plans nothing again. An auction with no corridor tries again when staff set its
+  budget, even to the same amount.
 - An offer can't be made or signed from the start of its `uncut_until` day, in UTC. From then, a
   closing, decline, lapse or new budget makes the auction `expired`, which withdraws its open offers
   and drops its chain and width. So does a plan for another auction that has the plot of one of
@@ -53,4 +60,9 @@
 - Staff see a price only while it's offered or signed, and a shortfall if there's no corridor.
   Growers see neither the budget nor anyone else's plots or offers.
 - Staff can't have plots, and someone who has plots can't be made staff.
+- Nobody can join under a name with a character outside ASCII. Older accounts that have one work.
+- Only the admin makes a reset code, and not for an admin. Making one changes no password or token.
+  It works once, for less than 24 hours, and only while it's that member's newest.
+- Using a code sets the member's password and ends all their tokens. A password that joining would
+  refuse, such as the member's own name, is refused and leaves the code usable.
 - Accounts and auctions are never deleted. Paying growers happens outside the service.
