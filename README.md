@@ -59,6 +59,9 @@ Money is in whole rupiah. `…` stands for `/auctions/:id`.
 - An auction's stage is `bidding`, `closing`, and then `awarded`, `over_budget` (with its
   `shortfall`) or `no_chain`. If a crash leaves it at `closing`, close it again. From its
   `uncut_until` day, a request that would plan it makes it `expired`.
+- `POST /join` refuses a name with any character outside ASCII, with 400 `bad_name`. That doesn't
+  catch "anl" beside "ani", or an older account, so staff confirm each name with its grower in
+  person.
 - `GET /auctions` and `GET /my/plots` come in pages. Pass a reply's `next` as `?from=`.
 - An auction has up to 2,000 plots, and each lists up to 16 neighbors. A plot's id is up to 64 of
   `a-z0-9.-`, other than `.` and `..`. A price is from 1 to 4,000,000,000.

@@ -1,5 +1,10 @@
+import json
 import tasks
-import server/scenarios { power_loss, start }
+import server/members
+import server/rules
+import server/saved_state
+import server/scenarios { anonymous, power_loss, start }
+import ./main as server
 import ./scenes { open_auction, sign_up, survey_json, valley, with_server }
 
 test "an admin appoints and dismisses staff, but can't appoint a grower" with scenarios {
@@ -51,5 +56,49 @@ test "someone who is given a plot and made staff at once gets only one of the tw
     })
 
     expect statuses == [204, 400] or statuses == [409, 204]
+  })
+}
+
+test "joining refuses a name with any character outside ASCII" with scenarios {
+  with_server(() => {
+    _ = sign_up("ani")
+
+    // A Cyrillic a, a dotless i, full-width letters, and a Kelvin sign, which NFC turns into a K.
+    for name in ["\u{430}ni", "an\u{131}", "\u{ff41}\u{ff4e}\u{ff49}", "\u{212a}im"] {
+      login = json.object().put("name", name).put("password", "a long password").finish()
+      form = "name={name.percent_encode()}&password=a+long+password"
+      for reply in [anonymous().post("/join", login), anonymous().post("/join", form, :form)] {
+        expect reply.status() == 400 and reply.text_at("error") == "bad_name"
+      }
+
+      expect anonymous().post("/login", login).status() == 401
+    }
+
+    for name in ["Pak Ani", "siti_nur"] { expect sign_up(name).get("/my/plots").status() == 200 }
+  })
+}
+
+const cyrillic_ani = "\u{430}ni"
+
+// Saves an account as joining did before such names were refused.
+fn add_older_account() {
+  with saved_state.Store = database.open() {
+    password = members.hash_password("{cyrillic_ani} password", database)
+    database.change(rules.no_caller(), (_, tx) => {
+      _ = members.add_account(edit tx, cyrillic_ani, password, database)
+    })
+  }
+}
+
+fn serve_older_data() -> u8 {
+  add_older_account() catch _ { return 1 }
+  server.main()
+}
+
+test "an older account whose name isn't ASCII still works" with scenarios {
+  scenarios.run(serve_older_data, settings: scenes.admin_settings, () => {
+    (auction, grower) = (open_auction(50), scenes.log_in(cyrillic_ani))
+    auction.enter("z", cyrillic_ani, [])
+    expect auction.bid(grower, "z", 10).status() == 204
   })
 }

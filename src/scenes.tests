@@ -3,9 +3,9 @@ import json
 import server/scenarios { Reply, TestClient, anonymous, as_user }
 import ./main as server
 
-pub fn with_server(scene: fn()) {
-  scenarios.run(server.main, settings: ["ADMIN_NAME=fund", "ADMIN_PASSWORD=fund password"], scene)
-}
+pub const admin_settings = ["ADMIN_NAME=fund", "ADMIN_PASSWORD=fund password"]
+
+pub fn with_server(scene: fn()) { scenarios.run(server.main, settings: admin_settings, scene) }
 
 pub fn sign_up(name: Str) -> TestClient {
   as_user(name).with_login(anonymous().post("/join", "name={name}&password={name}+password", :form))
