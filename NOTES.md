@@ -50,6 +50,8 @@ None.
 - A contract runs until the start of its `uncut_until` day, in UTC. From then it ties up nothing, so
   another auction may offer for the plot, at the price bid there. It stays `signed`, with its
   amount, and still counts in its own auction's `committed`.
+- Dates go by the machine's clock. If that's set back into a contract that had ended, signing the
+  plot's next offer gets 409 until it has ended again.
 - The date alone plans nothing again. An auction with no corridor tries again when staff set its
   budget, even to the same amount.
 - An offer can't be made or signed from the start of its `uncut_until` day, in UTC. From then, a

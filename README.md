@@ -59,6 +59,8 @@ Money is in whole rupiah. `…` stands for `/auctions/:id`.
 - An auction's stage is `bidding`, `closing`, and then `awarded`, `over_budget` (with its
   `shortfall`) or `no_chain`. If a crash leaves it at `closing`, close it again. From its
   `uncut_until` day, a request that would plan it makes it `expired`.
+- A contract runs until the start of its `uncut_until` day, in UTC. From then another auction may
+  offer for its plot. One that closed earlier with no corridor tries again when its budget is set.
 - `POST /join` refuses a name with any character outside ASCII, with 400 `bad_name`. That doesn't
   catch "anl" beside "ani", or an older account, so staff confirm each name with its grower in
   person.
@@ -81,8 +83,8 @@ panic. A change that panics isn't saved.
 - `over_budget` means that the cheapest chain costs exactly `shortfall` more than is left, and
   `no_chain` that there's none. Either way, no offer stays open.
 - Its offers are only for plots that have a bid, haven't been declined or lapsed in this auction,
-  and aren't under contract or under offer in another. Apart from those offers and its stage, it
-  changes nothing.
+  and have no running contract or open offer in another. A contract that has ended keeps no plot out
+  of the chain. Apart from those offers and its stage, it changes nothing.
 - Before it's made, the only offers that are withdrawn in other auctions are past their last day.
 
 That stops at the function that saves a plan. That the routes call it, and that it goes ahead when
@@ -115,7 +117,8 @@ whether a grower gets an offer does depend on what others asked, as in any aucti
 - Offers are only open while they and the signed contracts form a whole corridor of mature plots.
   Another auction's contract counts only if it lasts as long as this one needs.
 - An auction's open offers and signed contracts are within its budget.
-- A plot has at most one open offer or signed contract, over all auctions.
+- A plot has at most one open offer, over all auctions, and is neither offered nor signed for while
+  another contract for it is running.
 - A bid is from its plot's grower, and only they sign or decline its offer.
 - Staff have no plots.
 

@@ -16,13 +16,21 @@ pub spec fn is_held(state: State, id: Text, code: Text) -> Bool {
   }
 }
 
+// Whether the auction has an open offer for the plot, or a contract that's still running.
+pub spec fn ties_up(state: State, id: Text, now: Moment, code: Text) -> Bool {
+  match status_of(state, id, code) {
+    some(:open) => true
+    some(:signed) =>
+      state.auctions.row(id) is some(auction) and now < auction.terms.uncut_until.start_of_day()
+    else => false
+  }
+}
+
 // It has a bid, it hasn't been declined or lapsed here, and no other offer or contract ties it up.
-pub spec fn is_for_sale(state: State, id: Text, code: Text) -> Bool {
+pub spec fn is_for_sale(state: State, id: Text, now: Moment, code: Text) -> Bool {
   state.bids.row((id, code)) is not none
     and status_of(state, id, code) is none | some(:open | :withdrawn)
-    and every other: Text {
-      other == id or status_of(state, other, code) is not some(:open | :signed)
-    }
+    and every other: Text { other == id or not ties_up(state, other, now, code) }
 }
 
 pub spec fn is_mature(state: State, id: Text, code: Text) -> Bool {
@@ -31,8 +39,8 @@ pub spec fn is_mature(state: State, id: Text, code: Text) -> Bool {
     and plot.tree_age >= auction.terms.mature_age
 }
 
-pub spec fn is_usable(state: State, id: Text, code: Text) -> Bool {
-  is_mature(state, id, code) and (is_held(state, id, code) or is_for_sale(state, id, code))
+pub spec fn is_usable(state: State, id: Text, now: Moment, code: Text) -> Bool {
+  is_mature(state, id, code) and (is_held(state, id, code) or is_for_sale(state, id, now, code))
 }
 
 // What the fund would still have to pay for a usable plot.
@@ -55,9 +63,9 @@ pub spec fn are_neighbors(state: State, id: Text, one: Text, other: Text) -> Boo
 }
 
 // Whether usable plots lead from the first forest to the second, each next to the one before.
-pub spec fn joins_forests(state: State, id: Text, chain: [Text]) -> Bool {
+pub spec fn joins_forests(state: State, id: Text, now: Moment, chain: [Text]) -> Bool {
   chain.size > 0
-    and (every code in chain { is_usable(state, id, code) })
+    and (every code in chain { is_usable(state, id, now, code) })
     and touches(state, id, chain[0], :first)
     and touches(state, id, chain[chain.size - 1], :second)
     and every i in 1..chain.size { are_neighbors(state, id, chain[i - 1], chain[i]) }
@@ -75,22 +83,23 @@ pub spec fn money_left(state: State, id: Text) -> Int {
 }
 
 // Whether this is the stage that the auction's rows call for.
-pub spec fn is_due(state: State, id: Text, stage: Stage) -> Bool {
+pub spec fn is_due(state: State, id: Text, now: Moment, stage: Stage) -> Bool {
   opaque
   money = money_left(state, id)
   match stage {
-    :awarded(chain, _) => is_cheapest(state, id, chain) and total_price(state, id, chain) <= money
+    :awarded(chain, _) =>
+      is_cheapest(state, id, now, chain) and total_price(state, id, chain) <= money
     :over_budget(shortfall) => shortfall > 0 and any chain: List<Text> {
-      is_cheapest(state, id, chain) and total_price(state, id, chain) == money + shortfall
+      is_cheapest(state, id, now, chain) and total_price(state, id, chain) == money + shortfall
     }
-    :no_chain => every chain: List<Text> { not joins_forests(state, id, chain) }
+    :no_chain => every chain: List<Text> { not joins_forests(state, id, now, chain) }
     :bidding | :closing | :expired => false
   }
 }
 
-pub spec fn is_cheapest(state: State, id: Text, chain: [Text]) -> Bool {
-  joins_forests(state, id, chain) and every other: List<Text> {
-    if joins_forests(state, id, other) {
+pub spec fn is_cheapest(state: State, id: Text, now: Moment, chain: [Text]) -> Bool {
+  joins_forests(state, id, now, chain) and every other: List<Text> {
+    if joins_forests(state, id, now, other) {
       total_price(state, id, chain) <= total_price(state, id, other)
     }
   }
@@ -98,11 +107,17 @@ pub spec fn is_cheapest(state: State, id: Text, chain: [Text]) -> Bool {
 
 // Whether a new plan for this auction may do that to an offer. It may make one for a mature plot
 // that's for sale, at the price that was bid, or withdraw an open one. It leaves the rest alone.
-pub spec fn is_fair_change(before: State, after: State, id: Text, key: PlotKey) -> Bool {
+pub spec fn is_fair_change(
+  before: State,
+  after: State,
+  id: Text,
+  now: Moment,
+  key: PlotKey,
+) -> Bool {
   (earlier, later) = (before.offers.row(key), after.offers.row(key))
   if key.0 == id and later is some(offer) and offer.status is :open {
     is_mature(before, id, key.1)
-      and is_for_sale(before, id, key.1)
+      and is_for_sale(before, id, now, key.1)
       and before.bids.row(key) == offer.amount
   } else if key.0 == id and earlier is some(offer) and offer.status is :open {
     later == Offer { ..offer, status: :withdrawn }

@@ -15,10 +15,8 @@ pub fn free_plots(edit state: State, id: Str, now: Moment) {
   for (_, code) in state.plots.all().under(id).keys() {
     invariant withdraws_only_dead_offers(old state, state, now)
 
-    ((holder, _), offer) = state.offers.find(it => it.live_plot, code) else continue
-    if offer.status is :open and state.auction(holder).terms.have_run_out(now) {
-      end(edit state, holder)
-    }
+    ((holder, _), _) = state.offers.find(it => it.open_plot, code) else continue
+    if state.auction(holder).terms.have_run_out(now) { end(edit state, holder) }
   }
 }
 

@@ -17,39 +17,39 @@ pub type Decision { market: Market, plan: Plan }
   claim @plan.is_cheapest(@market.land, @market.money)
 
 // This can take seconds, so call it outside a change.
-pub fn decide(state: State, id: Str) -> Decision {
-  market = market_of(state, id)
+pub fn decide(state: State, id: Str, now: Moment) -> Decision {
+  market = market_of(state, id, now)
   Decision { plan: planner.plan(market.land, market.money), market }
 }
 
 // Makes the plan's offers, and withdraws every other unsigned one. If the auction has changed since
-// the decision, this does nothing and returns false.
-pub fn carry_out(edit state: State, id: Str, decision: Decision) -> Bool {
+// the decision, or a plot's contract has ended, this does nothing and returns false.
+pub fn carry_out(edit state: State, id: Str, now: Moment, decision: Decision) -> Bool {
   claim if fails or not result { identical(state, old state) }
   claim if succeeds and result {
     state.auctions.row(id) is some(auction)
-      and award.is_due(old state, id, auction.stage)
+      and award.is_due(old state, id, now, auction.stage)
       and award.offers_suit(old state, state, id, auction.stage)
   }
 
   claim if succeeds and result {
-    every key: PlotKey { award.is_fair_change(old state, state, id, key) }
+    every key: PlotKey { award.is_fair_change(old state, state, id, now, key) }
   }
 
   claim award.leaves_the_rest(old state, state, id)
 
   Decision { market, plan } = decision
-  if market_of(state, id) != market { return false }
+  if market_of(state, id, now) != market { return false }
 
   // So the decision is as good as one made now.
-  prove market.describes(state, id)
+  prove market.describes(state, id, now)
 
   stage = market.stage_for(plan)
-  prove award.is_due(state, id, stage) by { stage_is_due(decision, state, id, stage) }
+  prove award.is_due(state, id, now, stage) by { stage_is_due(decision, state, id, now, stage) }
 
   bought = if plan is :corridor(corridor) { market.codes_of(corridor.bought) } else { List<Text>() }
   prove every code in bought {
-    award.is_mature(state, id, code) and award.is_for_sale(state, id, code)
+    award.is_mature(state, id, code) and award.is_for_sale(state, id, now, code)
   }
 
   prove if stage is :awarded(chain, _) {

@@ -21,9 +21,9 @@ fn add_auction(edit state: State, id: Str, land: [Site], budget: Int, until_year
   }
 }
 
-fn replan(edit state: State, id: Str) -> Stage {
-  decision = decide(state, id)
-  expect carry_out(edit state, id, decision)
+fn replan(edit state: State, id: Str, now: Moment = Moment.epoch()) -> Stage {
+  decision = decide(state, id, now)
+  expect carry_out(edit state, id, now, decision)
   state.auction(id).stage
 }
 
@@ -48,9 +48,9 @@ test "a decision is dropped if someone signed while it was being made" {
   add_auction(edit state, "x", grid(["11", "22"]), 4)
   _ = replan(edit state, "x")
   answer(edit state, "x", "0", :declined)
-  decision = decide(state, "x")
+  decision = decide(state, "x", Moment.epoch())
   answer(edit state, "x", "1", :signed)
-  expect not carry_out(edit state, "x", decision)
+  expect not carry_out(edit state, "x", Moment.epoch(), decision)
   expect replan(edit state, "x") == :over_budget(1)
 }
 
@@ -66,6 +66,22 @@ test "another auction's plot is free once it's signed, if the contract lasts lon
   expect replan(edit state, "z") == :no_chain
   expect replan(edit state, "y") == :awarded(["0", "1"], 1)
   expect plots_with(state, "y", :open) == ["1"]
+}
+
+fn new_year(year: Int) -> Moment {
+  time.parse("{year}-01-01T00:00:00Z") else panic("not a year")
+}
+
+test "a decision is dropped if a contract ended while it was being made" {
+  var state = State {}
+  add_auction(edit state, "x", grid(["4"]), 4)
+  add_auction(edit state, "y", grid(["5", "7"]), 7, until_year: 2041)
+  _ = replan(edit state, "x")
+  answer(edit state, "x", "0", :signed)
+
+  decision = decide(state, "y", new_year(2040) - 1ms)
+  expect not carry_out(edit state, "y", new_year(2040), decision)
+  expect replan(edit state, "y", new_year(2040)) == :awarded(["0"], 1)
 }
 
 fn set_with(state: State, status: Status) -> Int { set_of(plots_with(state, "x", status)) }

@@ -24,70 +24,99 @@ spec fn withdrawn(row: Offer?) -> Offer? {
   }
 }
 
-proof fn chains_agree(market: Market, state: State, id: Text, plots: [Int], chain: [Text]) {
-  require market.describes(state, id), market.translates(plots, chain)
-  claim is_chain(market.land, plots) == award.joins_forests(state, id, chain)
+proof fn chains_agree(
+  market: Market,
+  state: State,
+  id: Text,
+  now: Moment,
+  plots: [Int],
+  chain: [Text],
+) {
+  require market.describes(state, id, now), market.translates(plots, chain)
+  claim is_chain(market.land, plots) == award.joins_forests(state, id, now, chain)
 }
 
-proof fn costs_agree(market: Market, state: State, id: Text, plots: [Int], chain: [Text]) {
-  require market.describes(state, id), market.translates(plots, chain)
+proof fn costs_agree(
+  market: Market,
+  state: State,
+  id: Text,
+  now: Moment,
+  plots: [Int],
+  chain: [Text],
+) {
+  require market.describes(state, id, now), market.translates(plots, chain)
   claim cost_of(market.land, plots) == award.total_price(state, id, chain)
 
   if plots.size > 0 {
-    costs_agree(market, state, id, plots[..plots.size - 1], chain[..chain.size - 1])
+    costs_agree(market, state, id, now, plots[..plots.size - 1], chain[..chain.size - 1])
   }
 }
 
 // The planner could have chosen any chain of the stored map.
-proof fn is_in_market(market: Market, state: State, id: Text, chain: List<Text>) {
-  require market.describes(state, id), award.joins_forests(state, id, chain)
+proof fn is_in_market(market: Market, state: State, id: Text, now: Moment, chain: List<Text>) {
+  require market.describes(state, id, now), award.joins_forests(state, id, now, chain)
   claim any plots: List<Int> {
     is_chain(market.land, plots)
       and cost_of(market.land, plots) == award.total_price(state, id, chain)
   }
 
   plots = chain.map(code => market.codes.find(code) else 0)
-  chains_agree(market, state, id, plots, chain)
-  costs_agree(market, state, id, plots, chain)
+  chains_agree(market, state, id, now, plots, chain)
+  costs_agree(market, state, id, now, plots, chain)
 }
 
-proof fn stays_cheapest(market: Market, state: State, id: Text, plots: [Int], chain: [Text]) {
-  require market.describes(state, id), market.translates(plots, chain)
+proof fn stays_cheapest(
+  market: Market,
+  state: State,
+  id: Text,
+  now: Moment,
+  plots: [Int],
+  chain: [Text],
+) {
+  require market.describes(state, id, now), market.translates(plots, chain)
   require is_cheapest_chain(market.land, plots)
-  claim award.is_cheapest(state, id, chain)
+  claim award.is_cheapest(state, id, now, chain)
   claim award.total_price(state, id, chain) == cost_of(market.land, plots)
 
-  chains_agree(market, state, id, plots, chain)
-  costs_agree(market, state, id, plots, chain)
+  chains_agree(market, state, id, now, plots, chain)
+  costs_agree(market, state, id, now, plots, chain)
   prove every other: List<Text> {
-    if award.joins_forests(state, id, other) {
+    if award.joins_forests(state, id, now, other) {
       cost_of(market.land, plots) <= award.total_price(state, id, other)
     }
   } by {
-    is_in_market(market, state, id, other)
+    is_in_market(market, state, id, now, other)
   }
 }
 
-proof fn stage_is_due(decision: Decision, state: State, id: Text, stage: Stage) {
-  require decision.market.describes(state, id), decision.market.is_stage_for(decision.plan, stage)
-  claim award.is_due(state, id, stage)
+proof fn stage_is_due(decision: Decision, state: State, id: Text, now: Moment, stage: Stage) {
+  require decision.market.describes(state, id, now),
+    decision.market.is_stage_for(decision.plan, stage)
+  claim award.is_due(state, id, now, stage)
 
   market = decision.market
   match decision.plan {
     :corridor(corridor) => if stage is :awarded(chain, _) {
-      stays_cheapest(market, state, id, corridor.chain, chain)
+      stays_cheapest(market, state, id, now, corridor.chain, chain)
     }
     :too_dear(cost) => prove every plots: List<Int> {
       if is_cheapest_chain(market.land, plots) and cost_of(market.land, plots) == cost {
-        award.is_due(state, id, stage)
+        award.is_due(state, id, now, stage)
       }
     } by {
-      stays_cheapest(market, state, id, plots, plots.map(plot => market.codes.get(plot) else ""))
+      stays_cheapest(
+        market,
+        state,
+        id,
+        now,
+        plots,
+        plots.map(plot => market.codes.get(plot) else ""),
+      )
     }
     :no_chain => prove every chain: List<Text> {
-      if award.joins_forests(state, id, chain) { false }
+      if award.joins_forests(state, id, now, chain) { false }
     } by {
-      is_in_market(market, state, id, chain)
+      is_in_market(market, state, id, now, chain)
     }
   }
 }

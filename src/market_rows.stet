@@ -1,12 +1,12 @@
 // Reads a Market from the stored rows, and proves that it says just what they do.
 part of market
 
-fn market_of(state: State, id: Str) -> Market {
+fn market_of(state: State, id: Str, now: Moment) -> Market {
   claim if succeeds {
-    state.auctions.row(id) is not none and result.describes(state, id)
+    state.auctions.row(id) is not none and result.describes(state, id, now)
   }
 
-  lots = usable_lots(state, id)
+  lots = usable_lots(state, id, now)
   borders = borders_of(lots)
   land = List.filled_by(lots.size, at => Site {
     price: lots[at].price,
@@ -21,15 +21,15 @@ fn market_of(state: State, id: Str) -> Market {
 // A plot that a corridor may use, and what it would still cost.
 data Lot { code: Text, plot: Plot, price: u32 }
 
-fn usable_lots(state: State, id: Str) -> List<Lot> {
+fn usable_lots(state: State, id: Str, now: Moment) -> List<Lot> {
   claim if succeeds {
-    every lot in result { lot.is_stored(state, id) }
+    every lot in result { lot.is_stored(state, id, now) }
   }
 
   claim if succeeds { have_own_codes(result) }
   claim if succeeds {
     every code: Text {
-      if award.is_usable(state, id, code) {
+      if award.is_usable(state, id, now, code) {
         any lot in result { lot.code == code }
       }
     }
@@ -39,20 +39,20 @@ fn usable_lots(state: State, id: Str) -> List<Lot> {
   var lots = List<Lot>()
   rows = state.plots.all().under(id).to_list()
   for at, ((_, code), plot) in rows {
-    invariant every lot in lots { lot.is_stored(state, id) }
+    invariant every lot in lots { lot.is_stored(state, id, now) }
     invariant have_own_codes(lots)
     invariant every lot in lots {
       every later in at..rows.size { rows[later].0.1 != lot.code }
     }
 
     invariant every done in 0..at {
-      if award.is_usable(state, id, rows[done].0.1) {
+      if award.is_usable(state, id, now, rows[done].0.1) {
         any lot in lots { lot.code == rows[done].0.1 }
       }
     }
 
     if not plot.is_mature(terms) { continue }
-    price = price_to_use(state, id, terms, code) else continue
+    price = price_to_use(state, id, now, terms, code) else continue
     lots.push(Lot { code, plot, price })
   }
 
@@ -70,23 +70,22 @@ fn money_left(state: State, id: Str) -> Int {
 }
 
 // What it would still cost to have a plot in this auction's corridor, or none if it can't be had.
-fn price_to_use(state: State, id: Str, terms: Terms, code: Str) -> u32? {
+fn price_to_use(state: State, id: Str, now: Moment, terms: Terms, code: Str) -> u32? {
   proved require state.auctions.row(id)?.terms == terms
   claim if succeeds {
-    (result is not none) == (award.is_held(state, id, code) or award.is_for_sale(state, id, code))
+    (result is not none)
+      == (award.is_held(state, id, code) or award.is_for_sale(state, id, now, code))
   }
 
   claim if succeeds and result is some(price) {
     price == award.price_of(state, id, code) and (price == 0) == award.is_held(state, id, code)
   }
 
-  if state.offers.find(it => it.live_plot, code) is some(((holder, _), offer)) {
-    if offer.status is :signed {
-      lasts_long_enough = state.auction(holder).terms.uncut_until >= terms.uncut_until
-      return if lasts_long_enough { 0 } else { none }
-    }
-
-    if holder != id { return none }
+  contracts = state.contracts_for(code)
+  if contracts.any(contract => contract.uncut_until >= terms.uncut_until) { return 0 }
+  if contracts.any(contract => not contract.have_run_out(now)) { return none }
+  if state.offers.find(it => it.open_plot, code) is some(((holder, _), _)) and holder != id {
+    return none
   }
 
   if state.offers.get((id, code))?.status is some(:declined | :lapsed) { return none }
@@ -146,9 +145,9 @@ spec fn are_entered(borders: [List<Int>], lots: [Lot], i: Int, codes: [PlotId]) 
   }
 }
 
-spec fn Lot.is_stored(self, state: State, id: Text) -> Bool {
+spec fn Lot.is_stored(self, state: State, id: Text, now: Moment) -> Bool {
   state.plots.row((id, @code)) == @plot
-    and award.is_usable(state, id, @code)
+    and award.is_usable(state, id, now, @code)
     and @price == award.price_of(state, id, @code)
     and (@price == 0) == award.is_held(state, id, @code)
 }
@@ -160,13 +159,13 @@ spec fn have_own_codes(lots: [Lot]) -> Bool {
 }
 
 // The market has each usable plot and no other, with its stored price, forests and neighbors.
-spec fn Market.describes(self, state: State, id: Text) -> Bool {
+spec fn Market.describes(self, state: State, id: Text, now: Moment) -> Bool {
   @land.size == @codes.size
     and @money == award.money_left(state, id)
     and (every code: Text {
-      if award.is_usable(state, id, code) { @codes.has(code) }
+      if award.is_usable(state, id, now, code) { @codes.has(code) }
     })
-    and (every i in 0..@codes.size { is_site_of(@land[i], state, id, @codes[i]) })
+    and (every i in 0..@codes.size { is_site_of(@land[i], state, id, now, @codes[i]) })
     and every i in 0..@codes.size {
       every j in 0..@codes.size {
         @land[i].neighbors.has(j) == award.are_neighbors(state, id, @codes[i], @codes[j])
@@ -174,8 +173,8 @@ spec fn Market.describes(self, state: State, id: Text) -> Bool {
     }
 }
 
-spec fn is_site_of(site: Site, state: State, id: Text, code: Text) -> Bool {
-  award.is_usable(state, id, code)
+spec fn is_site_of(site: Site, state: State, id: Text, now: Moment, code: Text) -> Bool {
+  award.is_usable(state, id, now, code)
     and site.price == award.price_of(state, id, code)
     and (site.price == 0) == award.is_held(state, id, code)
     and site.touches_first == award.touches(state, id, code, :first)

@@ -47,7 +47,7 @@ fn plan_and_save(
       }
 
       expiry.free_plots(edit state, id, tx.now)
-      if decision is some(made) and market.carry_out(edit state, id, made) {
+      if decision is some(made) and market.carry_out(edit state, id, tx.now, made) {
         return http.empty(204)
       }
 
@@ -74,5 +74,5 @@ fn decide_after(
   // allow(lost-edit): this is a dry run
   change(edit changed) catch _ { return none }
   expiry.free_plots(edit changed, id, now)
-  market.decide(changed, id)
+  market.decide(changed, id, now)
 }

@@ -111,12 +111,14 @@ pub data Offer { amount: Private<Price>, status: Status }
 // Whether the fund's money is tied up in it.
 pub fn Offer.is_live(self) -> Bool { @status is :open | :signed }
 
-pub data OfferIndexes { live_plot: store.Index<Text> }
+pub data OfferIndexes { open_plot: store.Index<Text>, signed_plot: store.Index<Text> }
 
 pub OfferIndexes is store.Indexes<PlotKey, Offer> {
-  // No plot is paid for twice: the store refuses a second live offer, in whichever auction.
+  // The store refuses a second open offer for a plot, in whichever auction. A plot may have a
+  // contract for each period, and `State.rules` keeps those apart.
   fn add_keys(edit self, key: PlotKey, offer: Offer) {
-    if offer.is_live() { @live_plot.add_unique(key.1) }
+    if offer.status is :open { @open_plot.add_unique(key.1) }
+    if offer.status is :signed { @signed_plot.add(key.1) }
   }
 }
 
@@ -145,12 +147,34 @@ pub fn State.unknown_neighbors(self, id: Str, plot: Plot) -> List<PlotId> {
   plot.neighbors.filter(code => not @plots.has((id, code)))
 }
 
+// The terms of each contract that has been signed for this plot, whether or not it has ended.
+pub fn State.contracts_for(self, plot: Str) -> List<Terms> {
+  claim every holder: Text {
+    if @offers.row((holder, plot))?.status is some(:signed)
+        and @auctions.row(holder) is some(auction) {
+      result.has(auction.terms)
+    }
+  }
+
+  claim every terms in result {
+    any holder: Text {
+      @offers.row((holder, plot))?.status is some(:signed) and @auctions.row(holder)?.terms == terms
+    }
+  }
+
+  @offers
+    .all_with_key(it => it.signed_plot, plot)
+    .keys()
+    .filter_map(((holder, _)) => @auctions.get(holder)?.terms)
+}
+
+fn State.count_running_contracts(self, plot: Str, now: Moment) -> Int {
+  @contracts_for(plot).count(contract => not contract.have_run_out(now))
+}
+
 // Whether a signed contract, in any auction, keeps this plot uncut until that day or later.
 fn State.is_under_contract(self, plot: Str, until: time.Date) -> Bool {
-  @offers.find(it => it.live_plot, plot) is some(((holder, _), offer))
-    and offer.status is :signed
-    and @auctions.get(holder) is some(auction)
-    and auction.terms.uncut_until >= until
+  @contracts_for(plot).any(contract => contract.uncut_until >= until)
 }
 
 pub const database = saved_state.Database<State>.new()
@@ -267,6 +291,23 @@ pub State is saved_state.Stored {
 
     kept_made_in_time = tx.keeps_rule("an offer is made while it can be signed", made_in_time)
     proved require kept_made_in_time
+
+    are_free = offers.all_changes(before.offers, ((_, plot), _, later) => {
+      later?.status != Status.open or after.count_running_contracts(plot, tx.now) == 0
+    })
+
+    tx.guard_rule("a plot with a running contract gets no offer", are_free)
+
+    // An honest signature breaks this if the clock has been set back into the last contract.
+    are_apart = offers.all_changes(before.offers, ((_, plot), _, later) => {
+      later?.status != Status.signed or after.count_running_contracts(plot, tx.now) <= 1
+    })
+
+    tx.guard_rule(
+      "a plot has one running contract at most",
+      are_apart,
+      message: "the plot's last contract is still running",
+    )
 
     changed = changed_auctions(before, after)
     within_budget = changed.all(id => after.is_within_budget(id, sealed => {

@@ -244,9 +244,24 @@ test "another auction's contract is part of a corridor only if it lasts as long"
   })
 }
 
-test "a plot can't have live offers in two auctions" {
-  offers = awarded().offers
-  for plot in ["a", "b"] {
-    expect offers.has_conflict(("y", plot), Offer { amount: sealed("ani", 10), status: :open })
+test "a plot can't have open offers in two auctions" {
+  expect awarded().offers
+    .has_conflict(("y", "b"), Offer { amount: sealed("ani", 10), status: :open })
+}
+
+test "a plot is only offered or signed for once all of its contracts have ended" {
+  (earlier, later): (Status?, Status) = each((none, :open), (:withdrawn, :open), (:open, :signed))
+  var before = with_spare_plot(earlier)
+  for (id, year) in each([("v", 2030), ("w", 2035)], [("v", 2035), ("w", 2030)]) {
+    before.auctions.put(id, Auction {
+      terms: Terms { ..terms, uncut_until: date(year, 1, 1) },
+      budget: 100,
+    })
+
+    before.offers.put((id, "d"), Offer { amount: sealed("ani", 10), status: :signed })
   }
+
+  midnight = time.parse("2035-01-01T00:00:00Z") else panic("not a time")
+  expect not is_allowed(before, now: midnight - 1ms, state => set_offer(edit state, "d", later))
+  expect is_allowed(before, now: midnight, state => set_offer(edit state, "d", later))
 }

@@ -1,0 +1,98 @@
+// What becomes of a plot when its contract ends. A scene begins on 1 March 2027.
+import tasks
+import time
+import server/scenarios { checkpoint, day, move_clock, power_loss, start, TestClient, wait }
+import ./scenes { open_auction, sign_up, TestAuction, with_server }
+
+fn set_clock(to: Str) {
+  wanted = time.parse(to) else panic("not a time")
+  move_clock(wanted - Moment.from_ms(checkpoint().at))
+}
+
+// Opens an auction of just Ani's plot z, and has her bid in it.
+fn auction_of_z(ani: TestClient, uncut_until: Str, price: Int) -> TestAuction {
+  auction = open_auction(50, uncut_until)
+  auction.enter("z", "ani", [], ["first", "second"])
+  expect auction.bid(ani, "z", price).status() == 204
+  auction
+}
+
+// Ani signs for z, at 10.
+fn contract_until_tomorrow() -> (TestAuction, TestClient) {
+  ani = sign_up("ani")
+  auction = auction_of_z(ani, "2027-03-02", 10)
+  _ = auction.close()
+  expect auction.settle(ani, "z", "sign").status() == 204
+  (auction, ani)
+}
+
+fn expect_awarded(auction: TestAuction, offers: Str, committed: Int) {
+  corridor = auction.corridor()
+  expect corridor.text_at("stage") == "awarded" and corridor.json_at("chain") == `["z"]`
+  expect auction.offers() == offers and corridor.int_at("committed") == committed
+}
+
+test "a plot is paid for again once its contract has ended, and is then tied up again"
+    with scenarios {
+  with_server(() => {
+    (first, ani) = contract_until_tomorrow()
+    renewal = auction_of_z(ani, "2040-01-01", 12)
+    set_clock("2027-03-02T00:00:00Z")
+    expect renewal.close().status() == 204
+    expect_awarded(renewal, "z:open", 12)
+    expect renewal.settle(ani, "z", "sign").status() == 204
+
+    if each(false, true) {
+      power_loss()
+      start([])
+    }
+
+    plots = ani.get("/my/plots")
+    expect plots.json_at("plots.0.offer") == `{"status":"signed","amount":10}`
+    expect plots.json_at("plots.1.offer") == `{"status":"signed","amount":12}`
+    expect_awarded(first, "z:signed", 10)
+    expect_awarded(renewal, "z:signed", 12)
+
+    (shorter, longer) = (auction_of_z(ani, "2039-01-01", 15), auction_of_z(ani, "2041-01-01", 15))
+    for auction in [shorter, longer] { expect auction.close().status() == 204 }
+    expect_awarded(shorter, "", 0)
+    expect longer.corridor().text_at("stage") == "no_chain"
+  })
+}
+
+test "an auction that closed just before a contract ended waits for staff to set its budget"
+    with scenarios {
+  with_server(() => {
+    renewal = auction_of_z(contract_until_tomorrow().1, "2040-01-01", 12)
+    set_clock("2027-03-01T23:59:59Z")
+    expect renewal.close().status() == 204 and renewal.corridor().text_at("stage") == "no_chain"
+    wait(day)
+    expect renewal.corridor().text_at("stage") == "no_chain"
+    expect renewal.set_budget(50).status() == 204
+    expect_awarded(renewal, "z:open", 12)
+  })
+}
+
+test "of two auctions that close at once, only one renews a contract" with scenarios {
+  with_server(() => {
+    (_, ani) = contract_until_tomorrow()
+    auctions = [auction_of_z(ani, "2040-01-01", 12), auction_of_z(ani, "2041-01-01", 12)]
+    wait(day)
+    statuses = simulate(only: [], () => tasks.map_index(2, at => auctions[at].close().status()))
+    expect statuses == [204, 204]
+    expect auctions.map(auction => auction.offers()).sorted() == ["", "z:open"]
+  })
+}
+
+test "a renewal can't be signed while the clock is set back into the last contract" with scenarios {
+  with_server(() => {
+    (_, ani) = contract_until_tomorrow()
+    renewal = auction_of_z(ani, "2040-01-01", 12)
+    set_clock("2027-03-02T01:00:00Z")
+    _ = renewal.close()
+    set_clock("2027-03-01T23:00:00Z")
+    expect renewal.settle(ani, "z", "sign").status() == 409
+    wait(2h)
+    expect renewal.settle(ani, "z", "sign").status() == 204
+  })
+}
