@@ -1,6 +1,7 @@
 import random
 import time
 import server/saved_state
+import ./expiry
 import ./model { grid }
 import ./state { Auction, Forest, grower_role, PlotId, staff_role, Status }
 
@@ -159,7 +160,7 @@ fn grower_of(plot: Int) -> Text { ["ani", "budi", "citra"][plot % 3] }
 fn add_random_sale(edit state: State, edit rng: random.Rng, id: Str, map: [Site]) -> Sale {
   land = map.map(site => Site { ..site, price: u32(rng.below(8)) })
   young = model.set_of(List.filled_by(land.size, plot => plot).filter(_ => rng.below(8) == 0))
-  sale = Sale { id, land, until_year: 2040 + rng.below(2), budget: rng.below(20), young }
+  sale = Sale { id, land, until_year: 2040 + rng.below(3), budget: rng.below(20), young }
   add_auction(edit state, id, land, sale.budget, sale.until_year)
   for plot, site in land {
     key: (Text, Text) = (id, "{plot}")
@@ -174,10 +175,11 @@ fn add_random_sale(edit state: State, edit rng: random.Rng, id: Str, map: [Site]
   sale
 }
 
-// Returns the mature plots that the sale has for nothing, and those that it may buy.
-fn Sale.choices(self, sales: [Sale]) -> (Int, Int) {
+// Returns the mature plots that the sale has for nothing, and those that it may buy in this year.
+fn Sale.choices(self, sales: [Sale], year: Int) -> (Int, Int) {
   var free = 0, barred = @young | @refused | model.already_held(@land)
   for other in sales {
+    if other.until_year <= year { continue }
     barred |= other.signed
     if other.id != @id { barred |= other.open }
     if other.until_year >= @until_year { free |= other.signed }
@@ -187,8 +189,8 @@ fn Sale.choices(self, sales: [Sale]) -> (Int, Int) {
 }
 
 // Checks the plan that has just been made for a sale, and returns the plots that are under offer.
-fn check_plan(state: State, sale: Sale, sales: [Sale]) -> Int {
-  (free, for_sale) = sale.choices(sales)
+fn check_plan(state: State, sale: Sale, sales: [Sale], year: Int) -> Int {
+  (free, for_sale) = sale.choices(sales, year)
   money = sale.budget - model.price_of(sale.land, sale.signed)
   least = List
     .filled_by(1 << sale.land.size, set => set)
@@ -238,8 +240,10 @@ test "auctions that share their land each get the plan that a plain model does" 
   var sales = List<Sale>()
   for id in ["x", "x0", "y"] { sales.push(add_random_sale(edit state, edit rng, id, map)) }
 
-  for _ in 0..24 {
-    (before, at) = (copy state, rng.below(sales.size))
+  // No sale has ended in the first 24 steps. The rest are at the very start of 2040 and of 2041.
+  for year in List.filled(24, 2039) + List.filled(8, 2040) + List.filled(8, 2041) {
+    (before, at, now) = (copy state, rng.below(sales.size), new_year(year))
+    if sales[at].until_year <= year { continue }
     var sale = sales[at], author = Text("fund"), plans = true
     if rng.choice(plots_with(state, sale.id, :open)) is some(code) {
       plot = code.to_int() else panic("not a number")
@@ -258,14 +262,22 @@ test "auctions that share their land each get the plan that a plain model does" 
 
     sales[at] = sale
     if plans {
-      _ = replan(edit state, sale.id)
-      sales[at].open = check_plan(state, sale, sales)
+      expiry.free_plots(edit state, sale.id, now)
+      for edit other in sales {
+        if other.until_year <= year { other.open = 0 }
+      }
+
+      _ = replan(edit state, sale.id, now)
+      sales[at].open = check_plan(state, sale, sales, year)
     }
 
     role = if author == "fund" { staff_role } else { grower_role }
-    var tx = saved_state.fake_tx(author, Moment.epoch(), role)
+    var tx = saved_state.fake_tx(author, now, role)
     saved_state.run_rules(before, state, edit tx)
     expect tx.broken_rule is none
     for each_sale in sales { check_offers(state, each_sale) }
+    for plot in 0..map.size {
+      expect sales.count(it => it.until_year > year and model.has(it.open | it.signed, plot)) <= 1
+    }
   }
 }
