@@ -43,6 +43,7 @@ Money is in whole rupiah. `…` stands for `/auctions/:id`.
 | Who | Route | What it does |
 |-|-|-|
 | Anyone | `POST /join`, `POST /login` | Returns a token, which `POST /logout` ends |
+| | `POST /reset` | Takes a `code` and a new `password`, and ends that member's tokens |
 | Members | `GET /auctions`, `GET …` | The terms, and whether bids are taken |
 | Growers | `GET /my/plots` | Their plots, prices and offers |
 | | `PUT` or `DELETE …/plots/:plot/bid` | Names or withdraws a price, until closing |
@@ -55,6 +56,7 @@ Money is in whole rupiah. `…` stands for `/auctions/:id`.
 | | `POST …/plots/:plot/lapse` | Treats an unanswered offer as declined |
 | | `PUT …/budget` | Sets `budget`. After closing, it tries again for a corridor |
 | Admin | `PUT` or `DELETE /staff/:name` | Appoints or dismisses a member of staff |
+| | `POST /members/:name/reset` | Returns a `code` for a member who has forgotten their password |
 
 - An auction's stage is `bidding`, `closing`, and then `awarded`, `over_budget` (with its
   `shortfall`) or `no_chain`. If a crash leaves it at `closing`, close it again. From its
@@ -64,6 +66,9 @@ Money is in whole rupiah. `…` stands for `/auctions/:id`.
 - `POST /join` refuses a name with any character outside ASCII, with 400 `bad_name`. That doesn't
   catch "anl" beside "ani", or an older account, so staff confirm each name with its grower in
   person.
+- The admin hands a reset code over in person. It works once, for less than 24 hours, and only while
+  it's that member's newest. The admin could use it themselves, and so is trusted with every
+  account. No code can be made for an admin.
 - `GET /auctions` and `GET /my/plots` come in pages. Pass a reply's `next` as `?from=`.
 - An auction has up to 2,000 plots, and each lists up to 16 neighbors. A plot's id is up to 64 of
   `a-z0-9.-`, other than `.` and `..`. A price is from 1 to 4,000,000,000.

@@ -100,5 +100,6 @@ test "an older account whose name isn't ASCII still works" with scenarios {
     (auction, grower) = (open_auction(50), scenes.log_in(cyrillic_ani))
     auction.enter("z", cyrillic_ani, [])
     expect auction.bid(grower, "z", 10).status() == 204
+    expect scenes.send_reset(scenes.code_for(cyrillic_ani), "a new password").status() == 204
   })
 }

@@ -19,6 +19,7 @@ import ./market
 import ./offers
 import ./plots
 import ./privacy
+import ./resets
 import ./state { admin_role, database, Offer, OfferIndexes, PlotKey, staff_role }
 import ./turns
 
@@ -48,6 +49,7 @@ fn add_routes(edit router: http.Router<Text>) {
   growers.add_routes(edit router)
   offers.add_routes(edit router)
   plots.add_routes(edit router)
+  resets.add_routes(edit router)
   router.health("/healthz", () => true)
 }
 

@@ -25,6 +25,7 @@ fn set_up_grower(name: Str) -> Customer {
   _ = sign_up("{name}-clerk")
   _ = auction.fund.put("/staff/{name}-clerk", "")
   _ = auction.fund.delete("/staff/{name}-clerk")
+  _ = scenes.send_reset(scenes.code_for("{name}-clerk"), "a new password")
 
   (surveyor, spare_fund) = (sign_up("{name}-surveyor"), log_in("fund"))
   _ = auction.fund.put("/staff/{name}-surveyor", "")
@@ -39,6 +40,7 @@ fn set_up_grower(name: Str) -> Customer {
     ],
     staff_only: [
       "/staff/*",
+      "POST /members/:name/reset",
       "POST /auctions",
       "PUT /auctions/:id/budget",
       "POST /auctions/:id/plots/:plot/lapse",
@@ -55,6 +57,7 @@ test "each route keeps growers apart" with scenarios {
   access_test.run(with_server, set_up_grower, [
     :shared("GET /auctions"),
     :shared("GET /auctions/:id"),
+    :shared_input("POST /reset", "code"),
   ])
 }
 

@@ -16,6 +16,17 @@ pub fn log_in(name: Str) -> TestClient {
     .with_login(anonymous().post("/login", "name={name}&password={name}+password", :form))
 }
 
+// The admin makes a reset code for this member.
+pub fn code_for(name: Str) -> Text {
+  reply = log_in("fund").post("/members/{name.percent_encode()}/reset", "")
+  expect reply.status() == 200
+  reply.text_at("code")
+}
+
+pub fn send_reset(code: Str, password: Str, client: TestClient = anonymous()) -> Reply {
+  client.post("/reset", json.object().put("code", code).put("password", password).finish())
+}
+
 pub fn auction_json(budget: Int, uncut_until: Str = "2040-01-01") -> Text {
   json.object()
     .put("first_forest", "Baluran")

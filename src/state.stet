@@ -122,12 +122,22 @@ pub OfferIndexes is store.Indexes<PlotKey, Offer> {
   }
 }
 
+// A member's newest code for setting a new password. Only its SHA-256 hash is kept.
+pub data ResetCode { hash: [u8; 32], expires_at: Moment }
+
+pub data ResetCodeIndexes { hash: store.Index<[u8; 32]> }
+
+pub ResetCodeIndexes is store.Indexes<Text, ResetCode> {
+  fn add_keys(edit self, _member: Text, code: ResetCode) { @hash.add_unique(code.hash) }
+}
+
 // A `Private` price is sealed: any module can move it or compare it, but few may open it.
 pub type State {
   pub auctions: store.Table<Text, Auction> = store.Table(),
   pub plots: store.Table<PlotKey, Plot, store.InMemory, PlotIndexes> = store.Table(),
   pub bids: store.Table<PlotKey, Private<Price>> = store.Table(),
   pub offers: store.Table<PlotKey, Offer, store.InMemory, OfferIndexes> = store.Table(),
+  pub reset_codes: store.Table<Text, ResetCode, store.InMemory, ResetCodeIndexes> = store.Table(),
 }
 
 pub State is store.Tables
@@ -185,7 +195,7 @@ pub State is saved_state.Stored {
   // This runs after every change, whichever route made it. If a rule is broken, nothing is saved.
   fn rules(before: State, after: State, edit tx: Tx) {
     // A new table won't compile until it's listed here.
-    State { auctions, plots, bids, offers } = after
+    State { auctions, plots, bids, offers, reset_codes } = after
 
     terms_stand = auctions.all_changes(before.auctions, (_, earlier, later) => {
       earlier is none or earlier?.terms == later?.terms
@@ -233,6 +243,15 @@ pub State is saved_state.Stored {
     })
 
     tx.guard_rule("staff have no plots", growers_arent_staff and staff_arent_growers)
+
+    made_by_admin = reset_codes.all_changes(before.reset_codes, (id, _, later) => {
+      later is none
+        or (tx.role >= admin_role
+          and tx.members.get(id) is some(member)
+          and member.role < admin_role)
+    })
+
+    tx.guard_rule("only an admin makes a reset code, and not for an admin", made_by_admin)
 
     // The rule for a complete corridor only looks at the chain, and not at the plots that widen it.
     are_mature = offers.all_changes(before.offers, (key, _, later) => {

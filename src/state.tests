@@ -207,6 +207,16 @@ test "staff have no plots" {
   expect (tx.broken_rule is none) == (role == grower_role)
 }
 
+test "only an admin makes a reset code, and not for an admin" {
+  (maker, role) = (each(grower_role..=admin_role), each(grower_role..=admin_role))
+  var tx = saved_state.fake_tx("fund", Moment.epoch(), maker), after = State {}
+  citra = members.add_account(edit tx, "citra", members.no_password(), database).id
+  members.set_role(edit tx, citra, role, members.allowed_by_app(), database)
+  after.reset_codes.put(citra, ResetCode { hash: [0; 32], expires_at: Moment.epoch() + 24h })
+  saved_state.run_rules(State {}, after, edit tx)
+  expect (tx.broken_rule is none) == (maker == admin_role and role != admin_role)
+}
+
 test "offers are only open for a complete corridor" {
   expect not is_allowed(awarded(), state => set_offer(edit state, "b", :declined))
   expect not is_allowed(awarded(), state => set_stage(edit state, :no_chain))

@@ -1,0 +1,79 @@
+// Lets a member who has forgotten their password back in, by a code that the admin hands them.
+import error
+import json
+import sha256
+import unicode
+import server/auth
+import server/http { Anyone, NoLimit, Request, Response }
+import server/members
+import server/rules
+import server/verbs { HasRole, Verbs }
+import ./accounts
+import ./state { admin_role, database, ResetCode, State }
+
+const code_lifetime = 24h
+
+pub fn add_routes(edit router: http.Router<Text>) {
+  router.write("POST /members/:name/reset", make_code)
+  router.with(members.slow, group => group.write("POST /reset", reset))
+}
+
+fn make_code(admin: HasRole<Text, admin_role>, request: Request, name: Str) -> Response {
+  database.write(request, admin.caller, (state, tx) => {
+    // `by_name` would miss a name with an @ in it, which it takes for an unconfirmed address.
+    member = error.found(tx.members.any_by_name(name))
+    if member.role >= admin_role { fail error.conflict("that's an admin", code: "admin") }
+
+    code = auth.new_token()
+    state.reset_codes.put(member.id, ResetCode {
+      hash: code.hash,
+      expires_at: tx.now + code_lifetime,
+    })
+
+    // Otherwise the response could be saved, to answer a repeat of the request.
+    tx.mark_response_secret()
+    http.json_with_token(200, "code", code)
+  })
+}
+
+// It needs no rate limit, since a code can't be guessed, and no password is hashed without one.
+fn reset(_: Anyone<NoLimit>, request: Request, body: json.Doc) -> Response {
+  code = body.at("code").as_text() else fail bad_code()
+  owner = owner_of(database.state(), code, Clock.now())
+  typed = body.at("password").as_text()
+    else fail error.bad_request("the password is missing", code: "bad_password")
+  password = hash_as_at_joining(typed, accounts.name_of(database.members(), owner))
+
+  // The code may have been used or replaced, or have run out, while the password was hashed.
+  database.write(request, rules.no_caller(), (state, tx) => {
+    member = use_code(edit state, code, tx.now)
+    members.set_password(edit tx, member, password, members.allowed_by_app(), database)
+    http.empty(204)
+  })
+}
+
+// `hash_password` makes each of joining's checks but this one.
+fn hash_as_at_joining(password: Str, name: Str) -> members.PasswordHash {
+  error.check(
+    unicode.name_key(password) != unicode.name_key(name),
+    "the password can't be the name that you sign in with",
+    code: "bad_password",
+  )
+
+  members.hash_password(password, database)
+}
+
+// Returns the id of the member whose code it was.
+fn use_code(edit state: State, code: Str, now: Moment) -> Text {
+  member = owner_of(state, code, now)
+  state.reset_codes.remove(member)
+  member
+}
+
+fn owner_of(state: State, code: Str, now: Moment) -> Text {
+  found = state.reset_codes.find(it => it.hash, sha256.sha256(code))
+  if found is some((member, saved)) and now < saved.expires_at { return member }
+  fail bad_code()
+}
+
+fn bad_code() -> error.Error { error.new(403, "that code isn't valid", code: "bad_code") }
