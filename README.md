@@ -115,8 +115,17 @@ nothing has changed, is only tested. So are the width and the choice of plots th
   how their bid, withdrawal, signature or decline is refused for what's stored.
 
 That second proof (src/privacy.stet) covers the functions that those handlers call. It leaves out
-the handlers themselves, `GET /auctions`, and how long a reply takes, including a 503. And
-whether a grower gets an offer does depend on what others asked, as in any auction.
+the handlers themselves, the checks on every change, `GET /auctions`, and how long a reply takes,
+including a 503. And whether a grower gets an offer does depend on what others asked, as in any
+auction.
+
+**Proved of passwords**
+- Only one function calls the account library to replace a password. It does so only for a member
+  whose saved code has the hash of the one that it was given, and hasn't expired.
+- Using a code removes it, and nobody else's.
+
+That the route passes on the code and password that were sent, that a newer code replaces an older
+one, and that a code expires after 24 hours, are only tested.
 
 **Checked on every change,** which isn't saved if it breaks one of these
 - Offers are only open while they and the signed contracts form a whole corridor of mature plots.
@@ -126,16 +135,21 @@ whether a grower gets an offer does depend on what others asked, as in any aucti
   another contract for it is running.
 - A bid is from its plot's grower, and only they sign or decline its offer.
 - Staff have no plots.
+- Only an admin makes a reset code, and not for an admin.
 
 **Only tested**
 - Widths and widening, against a model that tries every set of plots on small maps. No money goes
   on a plot that widens nothing, and what's left can't widen any narrowest part, or the next.
-- Closings, answers and raised budgets in three auctions that share their land, against that model.
+- Closings, answers and raised budgets in three auctions that share their land, against that model,
+  before and after their contracts end.
 - That no reply of any route tells a grower anything of another's price: before closing, through
   reroutes, a raised budget and a second auction, and whatever becomes of an offer for it.
 - That an offer which can no longer be signed keeps its plot from no other auction.
 - That a decline gets through while others sign, and that a request which is refused for its
   idempotency key changes nothing.
+- That joining refuses a name outside ASCII, and that an older account with one still works.
+- That a reset ends the member's tokens, refuses the passwords that joining does, and puts no code
+  in the log or on the disk.
 - Who may use each route, what the replies show, and that a token is dead after logout.
-- Bids, signatures, declines, closings and appointments that race, and crashes and disk faults as
-  plans are saved.
+- Bids, signatures, declines, closings, appointments and resets that race, and crashes and disk
+  faults as plans and resets are saved.

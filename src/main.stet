@@ -42,6 +42,10 @@ claim before market.decide inside turns.run { true }
 claim before Offers.put inside turns.run { true }
 claim before Offers.update inside turns.run { true }
 
+// A reset code is the only way to replace a password.
+claim never uses members.set_password except [resets.replace_password]
+claim never uses members.new_password
+
 fn add_routes(edit router: http.Router<Text>) {
   accounts.add_routes(edit router)
   auctions.add_routes(edit router)

@@ -7,6 +7,7 @@ import server/auth
 import server/http { Anyone, NoLimit, Request, Response }
 import server/members
 import server/rules
+import server/saved_state { Tx }
 import server/verbs { HasRole, Verbs }
 import ./accounts
 import ./state { admin_role, database, ResetCode, State }
@@ -46,8 +47,7 @@ fn reset(_: Anyone<NoLimit>, request: Request, body: json.Doc) -> Response {
 
   // The code may have been used or replaced, or have run out, while the password was hashed.
   database.write(request, rules.no_caller(), (state, tx) => {
-    member = use_code(edit state, code, tx.now)
-    members.set_password(edit tx, member, password, members.allowed_by_app(), database)
+    replace_password(edit state, edit tx, code, password)
     http.empty(204)
   })
 }
@@ -63,8 +63,25 @@ fn hash_as_at_joining(password: Str, name: Str) -> members.PasswordHash {
   members.hash_password(password, database)
 }
 
+// This also ends all of the member's tokens.
+fn replace_password(edit state: State, edit tx: Tx, code: Str, password: members.PasswordHash) {
+  claim before members.set_password(id: member) { is_own_code(old state, member, code, old tx.now) }
+
+  owner = use_code(edit state, code, tx.now)
+  members.set_password(edit tx, owner, password, members.allowed_by_app(), database)
+}
+
 // Returns the id of the member whose code it was.
 fn use_code(edit state: State, code: Str, now: Moment) -> Text {
+  claim succeeds == any id: Text { is_own_code(old state, id, code, now) }
+  claim if succeeds { is_own_code(old state, result, code, now) }
+
+  // It can't be used again, and everyone else's still can.
+  claim if succeeds {
+    state.reset_codes.row(result) is none
+      and state.reset_codes.differs_only_at((old state).reset_codes, result)
+  }
+
   member = owner_of(state, code, now)
   state.reset_codes.remove(member)
   member
@@ -74,6 +91,12 @@ fn owner_of(state: State, code: Str, now: Moment) -> Text {
   found = state.reset_codes.find(it => it.hash, sha256.sha256(code))
   if found is some((member, saved)) and now < saved.expires_at { return member }
   fail bad_code()
+}
+
+spec fn is_own_code(state: State, member: Text, code: Str, now: Moment) -> Bool {
+  state.reset_codes.row(member) is some(saved)
+    and saved.hash == sha256.sha256_of(code.bytes)
+    and now < saved.expires_at
 }
 
 fn bad_code() -> error.Error { error.new(403, "that code isn't valid", code: "bad_code") }
