@@ -1,6 +1,5 @@
 // Signing up, logging in and out, and appointing staff.
 import error
-import server/account
 import server/http { Anyone, NoLimit, Request, Response, SignedIn }
 import server/members
 import server/verbs { HasRole, Verbs }
@@ -21,7 +20,7 @@ pub fn add_routes(edit router: http.Router<Text>) {
 // server/members limits these two itself.
 fn join(_: Anyone<NoLimit>, request: Request) -> Response {
   // Staff give out plots by name, and a letter of another script can look just like a Latin one.
-  name = account.text_in(request, "name")
+  name = members.login_in(request, "name").name
   error.check(name.is_ascii(), "a name can only have ASCII characters", code: "bad_name")
   members.sign_up_by_name(request, database)
 }

@@ -78,6 +78,13 @@ test "joining refuses a name with any character outside ASCII" with scenarios {
   })
 }
 
+test "joining with no name gets bad_name" with scenarios {
+  with_server(() => {
+    reply = anonymous().post("/join", `{"password":"a long password"}`)
+    expect reply.status() == 400 and reply.text_at("error") == "bad_name"
+  })
+}
+
 const cyrillic_ani = "\u{430}ni"
 
 // Saves an account as joining did before such names were refused.
