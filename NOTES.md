@@ -1,7 +1,9 @@
 # Notes
 
 ## Open questions
-None.
+- **Should a name with an @ in it be usable, or refused at joining?** The account library takes it
+  for an unconfirmed email address. Such a member can join, log in and get a reset code, but can't
+  be given a plot or made staff.
 
 ## Decisions
 - **Widening is offered at closing,** and doesn't wait for the chain to be signed. *Known limit:* if
