@@ -1,16 +1,15 @@
 # Notes
 
 ## Open questions
-- **Should a name with an @ in it be usable, or refused at joining?** The account library takes it
-  for an unconfirmed email address. Such a member can join, log in and get a reset code, but can't
-  be given a plot or made staff.
+None.
 
 ## Decisions
-- **Widening is offered at closing,** and doesn't wait for the chain to be signed. *Known limit:* if
-  a decline leaves no corridor within the budget, signed contracts stand and every unsigned offer is
-  withdrawn, so the fund can be left paying for part of a corridor. Widening makes that likelier, as
-  its contracts can use up the money that a reroute needs. In 286 trial auctions, waiting would only
-  have cut those left with part of a corridor from 117 to 95.
+- **Widening is offered at closing,** and doesn't wait for the chain to be signed. *Known limit* of an
+  ordinary auction: if a decline leaves no corridor within the budget, signed contracts stand and
+  every unsigned offer is withdrawn, so the fund can be left paying for part of a corridor. Widening
+  makes that likelier, as its contracts can use up the money that a reroute needs. In 286 trial
+  auctions, waiting would only have cut those left with part of a corridor from 117 to 95. An
+  all-or-nothing auction doesn't have this limit.
 - **A corridor's width** is its number of lanes: chains from forest to forest that share no plot.
 - **Bidding closes when staff say so.**
 - **What a grower can infer from their own offers is allowed,** though someone with many plots can
@@ -20,19 +19,24 @@
   one.
 
 ## Rules that must always hold
-1. Offers are only open while they and the signed contracts form an unbroken corridor of mature
-   plots between the two forests, which lasts until the auction's `uncut_until`.
-2. An auction's open offers and signed contracts never cost more than its budget.
+1. Offers are only open or pledged while they and the signed contracts form an unbroken corridor of
+   mature plots between the two forests, which lasts until the auction's `uncut_until`.
+2. An auction's open offers, pledges and signed contracts never cost more than its budget.
 3. The corridor is built on the cheapest chain there is.
 4. No grower is offered less than they asked.
-5. No plot is paid for twice for the same time: at any moment it has at most one running contract or
-   offer that can be signed, over all auctions.
-6. A signed contract is never changed or taken back. Only an open offer can be signed, declined or
-   lapsed, and only a withdrawn one can be made again.
-7. No grower is ever shown another grower's price.
-8. An offer is only made, and only keeps its plot from other auctions, while it can be signed.
+5. No plot is paid for twice for the same time: at any moment it has at most one running contract,
+   or offer or pledge that can become one, over all auctions.
+6. A signed contract is never changed or taken back. Only an open offer can be signed or lapsed,
+   only an open or pledged one declined, and within a round only a withdrawn one can be made again.
+7. No grower is ever shown another grower's price, in any round.
+8. An offer or pledge is only made, and only keeps its plot from other auctions, while it can become
+   a contract.
 9. A password is only replaced with that member's own valid code.
 10. No reset code can be read from the log or the saved data.
+11. An all-or-nothing auction has no signed contract unless contracts that last long enough form an
+    unbroken corridor between its forests, even after a crash or requests that race.
+12. No contract is made without its own grower's signature on that offer, at that amount, given
+    since the offer was last made.
 
 ## Other rules
 - A plot is mature if its `tree_age` is at least the auction's `mature_age`.
@@ -44,8 +48,19 @@
   Money that can widen none of them isn't spent.
 - Each new plan starts afresh from the signed contracts, so it may withdraw an unsigned offer, and
   a later plan may make it again. A plot that was declined or lapsed gets no more offers in that
-  auction.
-- After closing, a budget can't be cut, and can only be set while there's no corridor.
+  round.
+- While bidding is closed, a budget can't be cut, and can only be set while there's no corridor.
+- An auction is secured when every plot of its chain is under a contract that lasts long enough,
+  there or in another auction.
+- In an all-or-nothing auction, a signature makes a pledge. As soon as a signature or a new plan
+  leaves every plot of the chain pledged or under such a contract, all the pledges become contracts
+  together. Once it's secured, a signature makes a contract at once.
+- A pledge can be declined, but not signed again or lapsed. Otherwise it's treated as an open offer,
+  here and below. Plans count it at its full price. One that still uses the plot leaves it pledged,
+  and any other withdraws it, so that it needs a new signature if it's offered again.
+- Staff may reopen an all-or-nothing auction that's `over_budget` or `no_chain`, before its
+  `uncut_until` day, any number of times. That clears its offers, and drops the bids for plots that
+  were declined or lapsed. All else stays, and can be changed as before the first closing.
 - A plot's id means the same land in every auction. An auction can't use a plot that's under offer
   in another. One with a running contract in another is used for free if that lasts at least as
   long, and otherwise can't be used.
@@ -61,10 +76,11 @@
   and drops its chain and width. So does a plan for another auction that has the plot of one of
   those offers. Until then they're still shown as open.
 - A signature counts from when it gets its turn, and not from when it was sent.
-- Staff see a price only while it's offered or signed, and a shortfall if there's no corridor.
-  Growers see neither the budget nor anyone else's plots or offers.
+- Staff see a price only while it's offered, pledged or signed, and a shortfall if there's no
+  corridor. Growers see neither the budget nor anyone else's plots or offers.
 - Staff can't have plots, and someone who has plots can't be made staff.
-- Nobody can join under a name with a character outside ASCII. Older accounts that have one work.
+- Nobody can join under a name with an @ or a character outside ASCII. Older accounts that have one
+  stay as they are: one with an @ can log in, but can't be given a plot or made staff.
 - Only the admin makes a reset code, and not for an admin. Making one changes no password or token.
   It works once, for less than 24 hours, and only while it's that member's newest.
 - Using a code sets the member's password and ends all their tokens. A password that joining would
