@@ -63,9 +63,9 @@ Money is in whole rupiah. `…` stands for `/auctions/:id`.
   `uncut_until` day, a request that would plan it makes it `expired`.
 - A contract runs until the start of its `uncut_until` day, in UTC. From then another auction may
   offer for its plot. One that closed earlier with no corridor tries again when its budget is set.
-- `POST /join` refuses a name with any character outside ASCII, with 400 `bad_name`. That doesn't
-  catch "anl" beside "ani", or an older account, so staff confirm each name with its grower in
-  person.
+- `POST /join` refuses a name with an @ or any character outside ASCII, with 400 `bad_name`. That
+  doesn't catch "anl" beside "ani", or an older account, so staff confirm each name with its grower
+  in person.
 - The admin hands a reset code over in person. It works once, for less than 24 hours, and only while
   it's that member's newest. The admin could use it themselves, and so is trusted with every
   account. No code can be made for an admin.
@@ -147,7 +147,8 @@ one, and that a code expires after 24 hours, are only tested.
 - That an offer which can no longer be signed keeps its plot from no other auction.
 - That a decline gets through while others sign, and that a request which is refused for its
   idempotency key changes nothing.
-- That joining refuses a name outside ASCII, and that an older account with one still works.
+- That joining refuses a name with an @ or outside ASCII, and that older accounts with one can log
+  in.
 - That a reset ends the member's tokens, refuses the passwords that joining does, and puts no code
   in the log or on the disk.
 - Who may use each route, what the replies show, and that a token is dead after logout.

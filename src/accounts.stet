@@ -22,6 +22,9 @@ fn join(_: Anyone<NoLimit>, request: Request) -> Response {
   // Staff give out plots by name, and a letter of another script can look just like a Latin one.
   name = members.login_in(request, "name").name
   error.check(name.is_ascii(), "a name can only have ASCII characters", code: "bad_name")
+
+  // The library takes such a name for an unconfirmed address, so it could never be given a plot.
+  error.check(not name.has('@'), "a name can't have an @", code: "bad_name")
   members.sign_up_by_name(request, database)
 }
 

@@ -1,11 +1,9 @@
 import json
 import tasks
-import server/members
-import server/rules
-import server/saved_state
 import server/scenarios { anonymous, power_loss, start }
-import ./main as server
-import ./scenes { open_auction, sign_up, survey_json, valley, with_server }
+import ./scenes {
+  cyrillic_ani, open_auction, sign_up, survey_json, valley, with_older_accounts, with_server,
+}
 
 test "an admin appoints and dismisses staff, but can't appoint a grower" with scenarios {
   with_server(() => {
@@ -85,25 +83,28 @@ test "joining with no name gets bad_name" with scenarios {
   })
 }
 
-const cyrillic_ani = "\u{430}ni"
+test "joining refuses a name with an @" with scenarios {
+  with_server(() => {
+    for name in ["ani@desa.id", "@ani", "ani@"] {
+      login = json.object().put("name", name).put("password", "a long password").finish()
+      form = "name={name.percent_encode()}&password=a+long+password"
+      for reply in [anonymous().post("/join", login), anonymous().post("/join", form, :form)] {
+        expect reply.status() == 400 and reply.text_at("error") == "bad_name"
+      }
 
-// Saves an account as joining did before such names were refused.
-fn add_older_account() {
-  with saved_state.Store = database.open() {
-    password = members.hash_password("{cyrillic_ani} password", database)
-    database.change(rules.no_caller(), (_, tx) => {
-      _ = members.add_account(edit tx, cyrillic_ani, password, database)
-    })
-  }
+      expect anonymous().post("/login", login).status() == 401
+    }
+  })
 }
 
-fn serve_older_data() -> u8 {
-  add_older_account() catch _ { return 1 }
-  server.main()
+test "an older account whose name has an @ can still log in" with scenarios {
+  with_older_accounts(() => {
+    expect scenes.log_in("ani@desa.id").get("/my/plots").status() == 200
+  })
 }
 
 test "an older account whose name isn't ASCII still works" with scenarios {
-  scenarios.run(serve_older_data, settings: scenes.admin_settings, () => {
+  with_older_accounts(() => {
     (auction, grower) = (open_auction(50), scenes.log_in(cyrillic_ani))
     auction.enter("z", cyrillic_ani, [])
     expect auction.bid(grower, "z", 10).status() == 204

@@ -71,9 +71,9 @@ test "only the admin makes a code, and not for an admin" with scenarios {
 }
 
 test "any other member gets back in, and keeps their role" with scenarios {
-  with_server(() => {
-    (name, role) = each(("citra", 1), ("Pak Ani", 0), ("ani@example.com", 0))
-    _ = sign_up(name)
+  scenes.with_older_accounts(() => {
+    (name, role) = each(("citra", 1), ("Pak Ani", 0), ("ani@desa.id", 0))
+    if not name.has('@') { _ = sign_up(name) }
     if role == 1 { _ = log_in("fund").put("/staff/{name}", "") }
     expect send_reset(code_for(name), new_password).status() == 204
     expect try_password(name, new_password).int_at("role") == role

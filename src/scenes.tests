@@ -1,11 +1,38 @@
 // Steps that the scenes share. A scene runs the real server on a simulated network, disk and clock.
 import json
+import server/members
+import server/rules
+import server/saved_state
 import server/scenarios { Reply, TestClient, anonymous, as_user }
 import ./main as server
+import ./state { database }
 
 pub const admin_settings = ["ADMIN_NAME=fund", "ADMIN_PASSWORD=fund password"]
 
 pub fn with_server(scene: fn()) { scenarios.run(server.main, settings: admin_settings, scene) }
+
+pub const cyrillic_ani = "\u{430}ni"
+
+// Saves accounts as joining did before such names were refused.
+fn add_older_accounts() {
+  with saved_state.Store = database.open() {
+    for name in [cyrillic_ani, "ani@desa.id"] {
+      password = members.hash_password("{name} password", database)
+      database.change(rules.no_caller(), (_, tx) => {
+        _ = members.add_account(edit tx, name, password, database)
+      })
+    }
+  }
+}
+
+fn serve_older_accounts() -> u8 {
+  add_older_accounts() catch _ { return 1 }
+  server.main()
+}
+
+pub fn with_older_accounts(scene: fn()) {
+  scenarios.run(serve_older_accounts, settings: admin_settings, scene)
+}
 
 pub fn sign_up(name: Str) -> TestClient {
   as_user(name).with_login(anonymous().post("/join", "name={name}&password={name}+password", :form))
