@@ -52,7 +52,7 @@ Money is in whole rupiah. `…` stands for `/auctions/:id`.
 | | `PUT` or `DELETE …/plots/:plot` | Enters, corrects or removes a plot, until closing |
 | | `GET …/plots` | The map, and which plots have a bid |
 | | `POST …/close` | Ends the bidding, and makes the offers |
-| | `GET …/corridor` | The stage, the chain, its width, the offers and their total |
+| | `GET …/corridor` | The stage, the chain, its width, whether it's `secured`, the offers and their total |
 | | `POST …/plots/:plot/lapse` | Treats an unanswered offer as declined |
 | | `PUT …/budget` | Sets `budget`. After closing, it tries again for a corridor |
 | Admin | `PUT` or `DELETE /staff/:name` | Appoints or dismisses a member of staff |
@@ -61,6 +61,8 @@ Money is in whole rupiah. `…` stands for `/auctions/:id`.
 - An auction's stage is `bidding`, `closing`, and then `awarded`, `over_budget` (with its
   `shortfall`) or `no_chain`. If a crash leaves it at `closing`, close it again. From its
   `uncut_until` day, a request that would plan it makes it `expired`.
+- An `awarded` auction is `secured` when every plot of its chain is under a contract that lasts long
+  enough, there or in another auction.
 - A contract runs until the start of its `uncut_until` day, in UTC. From then another auction may
   offer for its plot. One that closed earlier with no corridor tries again when its budget is set.
 - `POST /join` refuses a name with an @ or any character outside ASCII, with 400 `bad_name`. That

@@ -55,6 +55,7 @@ data CorridorView is Json {
   committed: Int,
   chain: List<Text>?,
   width: Int?,
+  secured: Bool?,
   shortfall: Int?,
   offers: List<OfferView>,
 }
@@ -76,6 +77,11 @@ fn show_corridor(staff: Staff<Text>, id: Str) -> CorridorView {
     committed: offers.filter_map(offer => offer.amount).sum(),
     chain: if auction.stage is :awarded(chain, _) { chain } else { none },
     width: if auction.stage is :awarded(_, width) { width } else { none },
+    secured: if auction.stage is :awarded(chain, _) {
+      chain.all(plot => state.is_under_contract(plot, auction.terms.uncut_until))
+    } else {
+      none
+    },
     shortfall: if auction.stage is :over_budget(shortfall) { shortfall } else { none },
     offers,
   }

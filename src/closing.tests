@@ -34,7 +34,7 @@ test "no offer is made if the budget is a rupiah short" with scenarios {
     _ = auction.close()
     corridor = auction.corridor()
     expect corridor.text_at("stage") == "over_budget" and corridor.int_at("shortfall") == 1
-    expect auction.offers() == ""
+    expect auction.offers() == "" and not corridor.contains("secured")
   })
 }
 
@@ -96,5 +96,26 @@ test "a closing that's refused for its idempotency key leaves the bidding open" 
     expect fund.put("{auction.path}/budget", `{"budget":70}`).status() == 204
     expect fund.post("{auction.path}/close", "").text_at("error") == "key_reused"
     expect auction.bid(ani, "a", 15).status() == 204
+  })
+}
+
+test "an awarded corridor is secured once its whole chain is under contract, in any auction"
+    with scenarios {
+  with_server(() => {
+    (auction, ani, _) = valley(96)
+    other = open_auction(50, "2041-01-01")
+    other.enter("c", "ani", [], ["first", "second"])
+    _ = other.bid(ani, "c", 5)
+    _ = other.close()
+    _ = other.settle(ani, "c", "sign")
+    expect not auction.corridor().contains("secured")
+
+    _ = auction.close()
+    for plot in ["a", "b"] {
+      expect not auction.is_secured()
+      expect auction.settle(ani, plot, "sign").status() == 204
+    }
+
+    expect auction.is_secured() and auction.offers() == "a:signed b:signed d:open e:open f:open"
   })
 }

@@ -119,6 +119,8 @@ pub fn TestAuction.settle(self, client: TestClient, plot: Str, verb: Str) -> Rep
 
 pub fn TestAuction.corridor(self) -> Reply { @fund.get("{@path}/corridor") }
 
+pub fn TestAuction.is_secured(self) -> Bool { json.decode<Bool>(@corridor().json_at("secured")) }
+
 // Each offer's plot and status, as in "a:signed b:open".
 pub fn TestAuction.offers(self) -> Text {
   reply = @corridor()

@@ -183,7 +183,7 @@ fn State.count_running_contracts(self, plot: Str, now: Moment) -> Int {
 }
 
 // Whether a signed contract, in any auction, keeps this plot uncut until that day or later.
-fn State.is_under_contract(self, plot: Str, until: time.Date) -> Bool {
+pub fn State.is_under_contract(self, plot: Str, until: time.Date) -> Bool {
   @contracts_for(plot).any(contract => contract.uncut_until >= until)
 }
 
