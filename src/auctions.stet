@@ -21,6 +21,7 @@ data NewAuction is Json {
   second_forest: Name,
   mature_age: Years,
   uncut_until: time.Date,
+  all_or_nothing: Bool = false,
   budget: Money,
 }
 
@@ -32,17 +33,19 @@ pub data Notice is Json {
   second_forest: Text,
   mature_age: Int,
   uncut_until: time.Date,
+  all_or_nothing: Bool,
   takes_bids: Bool,
 }
 
 fn notice(id: Str, auction: Auction) -> Notice {
-  Terms { first_forest, second_forest, mature_age, uncut_until } = auction.terms
+  Terms { first_forest, second_forest, mature_age, uncut_until, all_or_nothing } = auction.terms
   Notice {
     id,
     first_forest,
     second_forest,
     mature_age,
     uncut_until,
+    all_or_nothing,
     takes_bids: auction.stage is :bidding,
   }
 }
@@ -65,8 +68,9 @@ pub fn notice_of(state: State, id: Str) -> Notice { notice(id, state.auction(id)
 
 fn create(staff: Staff<Text>, request: Request, new: NewAuction) -> Response {
   database.write(request, staff, (state, tx) => {
-    NewAuction { first_forest, second_forest, mature_age, uncut_until, budget } = new
-    terms = Terms { first_forest, second_forest, mature_age, uncut_until }
+    NewAuction { first_forest, second_forest, mature_age, uncut_until, all_or_nothing, budget } =
+      new
+    terms = Terms { first_forest, second_forest, mature_age, uncut_until, all_or_nothing }
     error.check(not terms.have_run_out(tx.now), "uncut_until has to be in the future")
 
     id = tx.new_id()

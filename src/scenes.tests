@@ -54,14 +54,19 @@ pub fn send_reset(code: Str, password: Str, client: TestClient = anonymous()) ->
   client.post("/reset", json.object().put("code", code).put("password", password).finish())
 }
 
-pub fn auction_json(budget: Int, uncut_until: Str = "2040-01-01") -> Text {
-  json.object()
+// `all_or_nothing` is left out unless it's true.
+pub fn auction_json(
+  budget: Int,
+  uncut_until: Str = "2040-01-01",
+  all_or_nothing: Bool = false,
+) -> Text {
+  terms = json.object()
     .put("first_forest", "Baluran")
     .put("second_forest", "Ijen")
     .put("mature_age", 20)
     .put("uncut_until", uncut_until)
     .put("budget", budget)
-    .finish()
+  if all_or_nothing { terms.put("all_or_nothing", true).finish() } else { terms.finish() }
 }
 
 pub fn survey_json(
@@ -81,9 +86,13 @@ pub fn survey_json(
 // An auction, and the member of staff who runs it.
 pub data TestAuction { fund: TestClient, path: Text }
 
-pub fn open_auction(budget: Int, uncut_until: Str = "2040-01-01") -> TestAuction {
+pub fn open_auction(
+  budget: Int,
+  uncut_until: Str = "2040-01-01",
+  all_or_nothing: Bool = false,
+) -> TestAuction {
   fund = log_in("fund")
-  id = fund.post("/auctions", auction_json(budget, uncut_until)).text_at("id")
+  id = fund.post("/auctions", auction_json(budget, uncut_until, all_or_nothing)).text_at("id")
   TestAuction { fund, path: "/auctions/{id}" }
 }
 
@@ -138,8 +147,10 @@ pub fn TestAuction.offers(self) -> Text {
 pub fn valley(
   budget: Int,
   uncut_until: Str = "2040-01-01",
+  all_or_nothing: Bool = false,
 ) -> (TestAuction, TestClient, TestClient) {
-  (auction, ani, budi) = (open_auction(budget, uncut_until), sign_up("ani"), sign_up("budi"))
+  auction = open_auction(budget, uncut_until, all_or_nothing)
+  (ani, budi) = (sign_up("ani"), sign_up("budi"))
   auction.enter("a", "ani", ["b", "d"], ["first"])
   auction.enter("b", "ani", ["c", "e"])
   auction.enter("c", "ani", ["f"], ["second"])

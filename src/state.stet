@@ -37,6 +37,7 @@ pub data Terms {
   second_forest: Name,
   mature_age: Years,
   uncut_until: time.Date,
+  all_or_nothing: Bool = false,  // Nothing binds until a whole chain has agreed.
 }
 
 pub fn Terms.have_run_out(self, now: Moment) -> Bool { now >= @uncut_until.start_of_day() }

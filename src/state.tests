@@ -44,6 +44,9 @@ test "an auction's terms never change" {
   expect is_allowed(bidding(), state => state.auctions.put("x", Auction { terms, budget: 5 }))
   expect not is_allowed(bidding(), state => state.auctions.put("x", younger))
   expect not is_allowed(bidding(), state => state.auctions.remove("x"))
+  expect not is_allowed(bidding(), state => {
+    _ = state.auctions.update("x", auction => auction.terms.all_or_nothing = true)
+  })
 }
 
 test "nobody names a price for someone else" {
