@@ -20,7 +20,7 @@ pub fn own_price(caller: SignedIn<Text>, sealed: Private<Price>) -> Price? {
 
 // Staff see a price only while the fund stands to pay it.
 pub fn winning_price(_: Staff<Text>, offer: Offer) -> Price? {
-  claim (result is not none) == (offer.status is :open | :signed)
+  claim (result is not none) == (offer.status is :open | :pledged | :signed)
   claim if result is some(price) { price == price_in(offer.amount) }
 
   if offer.is_live() { offer.amount.read(private_rows.read_as(offer.amount.owner)) } else { none }

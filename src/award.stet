@@ -16,10 +16,11 @@ pub spec fn is_held(state: State, id: Text, code: Text) -> Bool {
   }
 }
 
-// Whether the auction has an open offer for the plot, or a contract that's still running.
+// Whether the auction has an open offer or a pledge for the plot, or a contract that's still
+// running.
 pub spec fn ties_up(state: State, id: Text, now: Moment, code: Text) -> Bool {
   match status_of(state, id, code) {
-    some(:open) => true
+    some(:open | :pledged) => true
     some(:signed) =>
       state.auctions.row(id) is some(auction) and now < auction.terms.uncut_until.start_of_day()
     else => false
@@ -29,7 +30,7 @@ pub spec fn ties_up(state: State, id: Text, now: Moment, code: Text) -> Bool {
 // It has a bid, it hasn't been declined or lapsed here, and no other offer or contract ties it up.
 pub spec fn is_for_sale(state: State, id: Text, now: Moment, code: Text) -> Bool {
   state.bids.row((id, code)) is not none
-    and status_of(state, id, code) is none | some(:open | :withdrawn)
+    and status_of(state, id, code) is none | some(:open | :pledged | :withdrawn)
     and every other: Text { other == id or not ties_up(state, other, now, code) }
 }
 
@@ -106,7 +107,8 @@ pub spec fn is_cheapest(state: State, id: Text, now: Moment, chain: [Text]) -> B
 }
 
 // Whether a new plan for this auction may do that to an offer. It may make one for a mature plot
-// that's for sale, at the price that was bid, or withdraw an open one. It leaves the rest alone.
+// that's for sale, at the price that was bid, keep a pledge for such a plot as it is, or withdraw
+// an open offer or a pledge. It leaves the rest alone.
 pub spec fn is_fair_change(
   before: State,
   after: State,
@@ -119,7 +121,10 @@ pub spec fn is_fair_change(
     is_mature(before, id, key.1)
       and is_for_sale(before, id, now, key.1)
       and before.bids.row(key) == offer.amount
-  } else if key.0 == id and earlier is some(offer) and offer.status is :open {
+      and earlier?.status is not some(:pledged)
+  } else if key.0 == id and later?.status is some(:pledged) {
+    is_mature(before, id, key.1) and is_for_sale(before, id, now, key.1) and later == earlier
+  } else if key.0 == id and earlier is some(offer) and offer.status is :open | :pledged {
     later == Offer { ..offer, status: :withdrawn }
   } else {
     later == earlier
@@ -134,14 +139,14 @@ pub spec fn leaves_the_rest(before: State, after: State, id: Text) -> Bool {
     and after.auctions.row(id)?.budget == before.auctions.row(id)?.budget
 }
 
-// Each plot of an awarded chain is under contract or under offer. With no chain, nothing is
-// offered.
+// Each plot of an awarded chain is under contract, under offer or pledged. With no chain, nothing
+// is offered or pledged.
 pub spec fn offers_suit(before: State, after: State, id: Text, stage: Stage) -> Bool {
   if stage is :awarded(chain, _) {
     every code in chain {
-      is_held(before, id, code) or status_of(after, id, code) is some(:open)
+      is_held(before, id, code) or status_of(after, id, code) is some(:open | :pledged)
     }
   } else {
-    every code: Text { status_of(after, id, code) is not some(:open) }
+    every code: Text { status_of(after, id, code) is not some(:open | :pledged) }
   }
 }

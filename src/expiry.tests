@@ -1,13 +1,7 @@
 // What becomes of a plot when its contract ends. A scene begins on 1 March 2027.
 import tasks
-import time
-import server/scenarios { checkpoint, day, move_clock, power_loss, start, TestClient, wait }
-import ./scenes { open_auction, sign_up, TestAuction, with_server }
-
-fn set_clock(to: Str) {
-  wanted = time.parse(to) else panic("not a time")
-  move_clock(wanted - Moment.from_ms(checkpoint().at))
-}
+import server/scenarios { day, power_loss, start, TestClient, wait }
+import ./scenes { open_auction, set_clock, sign_up, TestAuction, with_server }
 
 // Opens an auction of just Ani's plot z, and has her bid in it.
 fn auction_of_z(ani: TestClient, uncut_until: Str, price: Int) -> TestAuction {

@@ -22,8 +22,9 @@ pub fn decide(state: State, id: Str, now: Moment) -> Decision {
   Decision { plan: planner.plan(market.land, market.money), market }
 }
 
-// Makes the plan's offers, and withdraws every other unsigned one. If the auction has changed since
-// the decision, or a plot's contract has ended, this does nothing and returns false.
+// Makes the plan's offers, keeps the pledges that it uses, and withdraws every other pending offer.
+// If the auction has changed since the decision, or a plot's contract has ended, this does nothing
+// and returns false.
 pub fn carry_out(edit state: State, id: Str, now: Moment, decision: Decision) -> Bool {
   claim if fails or not result { identical(state, old state) }
   claim if succeeds and result {
@@ -56,7 +57,7 @@ pub fn carry_out(edit state: State, id: Str, now: Moment, decision: Decision) ->
     every code in chain { award.is_held(state, id, code) or bought.has(code) }
   }
 
-  withdraw_open_offers(edit state, id)
+  withdraw_offers(edit state, id, kept_pledges: bought)
   make_offers(edit state, id, bought)
   _ = state.auctions.update(id, auction => auction.stage = stage)
   true
@@ -78,21 +79,29 @@ fn Market.stage_for(self, plan: Plan) -> Stage {
   }
 }
 
-pub fn withdraw_open_offers(edit state: State, id: Str) {
+// Withdraws the auction's open offers, and its pledges for all but the listed plots.
+pub fn withdraw_offers(edit state: State, id: Str, kept_pledges: [Text]) {
   claim identical(state, State { ..old state, offers: state.offers })
   claim every key: PlotKey {
     earlier = (old state).offers.row(key)
-    state.offers.row(key) == if key.0 == id { withdrawn(earlier) } else { earlier }
+    state.offers.row(key)
+      == if key.0 == id { withdrawn(earlier, kept_pledges.has(key.1)) } else { earlier }
   }
 
   keys = state.offers.all().under(id).keys()
   for done, key in keys {
     invariant every each: PlotKey {
       earlier = (old state).offers.row(each)
-      state.offers.row(each) == if keys[..done].has(each) { withdrawn(earlier) } else { earlier }
+      state.offers.row(each)
+        == if keys[..done].has(each) {
+          withdrawn(earlier, kept_pledges.has(each.1))
+        } else {
+          earlier
+        }
     }
 
-    if state.offers.get(key)?.status is some(:open) {
+    status = state.offers.get(key)?.status
+    if status is some(:open) or (status is some(:pledged) and not kept_pledges.has(key.1)) {
       _ = state.offers.update(key, offer => offer.status = :withdrawn)
     }
   }
@@ -101,7 +110,9 @@ pub fn withdraw_open_offers(edit state: State, id: Str) {
 fn make_offers(edit state: State, id: Str, codes: [Text]) {
   claim identical(state, State { ..old state, offers: state.offers })
   claim every key: PlotKey {
-    if key.0 == id and codes.has(key.1) {
+    if key.0 == id
+        and codes.has(key.1)
+        and (old state).offers.row(key)?.status is not some(:pledged) {
       state.offers.row(key) is some(offer)
         and offer.status is :open
         and state.bids.row(key) == offer.amount
@@ -111,6 +122,7 @@ fn make_offers(edit state: State, id: Str, codes: [Text]) {
   }
 
   for code in codes {
+    if state.offers.get((id, code))?.status is some(:pledged) { continue }
     asked = state.bids.get((id, code)) else panic("only a plot that has a bid is for sale")
     state.offers.put((id, code), Offer { amount: asked, status: :open })
   }

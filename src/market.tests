@@ -224,7 +224,7 @@ fn check_plan(state: State, sale: Sale, sales: [Sale], year: Int) -> Int {
 
 fn check_offers(state: State, sale: Sale) {
   with_status = Status.all.map(status => set_of(plots_with(state, sale.id, status)))
-  [open, signed, declined, lapsed, _] = with_status else panic("there are five")
+  [open, _, signed, declined, lapsed, _] = with_status else panic("there are six")
   expect (open, signed, declined | lapsed) == (sale.open, sale.signed, sale.refused)
   for plot, site in sale.land {
     offer = state.offers.get((sale.id, "{plot}")) else continue

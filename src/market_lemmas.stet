@@ -15,9 +15,10 @@ spec fn Market.is_stage_for(self, plan: Plan, stage: Stage) -> Bool {
   }
 }
 
-// What becomes of an offer when the open ones are withdrawn.
-spec fn withdrawn(row: Offer?) -> Offer? {
-  if row is some(offer) and offer.status is :open {
+// What becomes of an offer when the pending ones are withdrawn.
+spec fn withdrawn(row: Offer?, keeps_pledge: Bool) -> Offer? {
+  if row is some(offer)
+      and (offer.status is :open or (offer.status is :pledged and not keeps_pledge)) {
     Offer { ..offer, status: :withdrawn }
   } else {
     row

@@ -84,7 +84,7 @@ fn price_to_use(state: State, id: Str, now: Moment, terms: Terms, code: Str) -> 
   contracts = state.contracts_for(code)
   if contracts.any(contract => contract.uncut_until >= terms.uncut_until) { return 0 }
   if contracts.any(contract => not contract.have_run_out(now)) { return none }
-  if state.offers.find(it => it.open_plot, code) is some(((holder, _), _)) and holder != id {
+  if state.offers.find(it => it.pending_plot, code) is some(((holder, _), _)) and holder != id {
     return none
   }
 

@@ -1,9 +1,10 @@
-// The routes that settle an open offer. A grower's handlers only pass their inputs to a function
-// that privacy.stet covers, so put any new logic there.
+// The routes that settle an offer. A grower's handlers only pass their inputs to a function that
+// privacy.stet covers, so put any new logic there.
 import error
 import server/http { Request, Response, SignedIn, Staff }
 import server/verbs { Verbs }
 import ./access
+import ./pledges
 import ./replanning
 import ./state { database, PlotId, PlotKey, State, Status }
 import ./turns
@@ -36,7 +37,11 @@ pub fn sign_own(edit state: State, caller: SignedIn<Text>, key: PlotKey, now: Mo
     fail error.conflict("the contract's last day has come", code: "expired")
   }
 
-  settle(edit state, key, :signed)
+  if not state.is_all_or_nothing(key.0) { return settle(edit state, key, :signed) }
+
+  // If the auction is already secured, this pledge binds at once.
+  settle(edit state, key, :pledged)
+  pledges.bind(edit state, key.0)
 }
 
 fn decline(caller: SignedIn<Text>, request: Request, id: Str, plot: PlotId) -> Response {
@@ -54,7 +59,8 @@ fn lapse(staff: Staff<Text>, request: Request, id: Str, plot: PlotId) -> Respons
 }
 
 fn settle(edit state: State, key: PlotKey, status: Status) {
-  if error.found(state.offers.get(key)).status is not :open {
+  earlier = error.found(state.offers.get(key)).status
+  if not (earlier is :open or (earlier is :pledged and status is :declined)) {
     fail error.conflict("the offer is no longer open", code: "not_open")
   }
 

@@ -4,6 +4,7 @@ import server/http { Request, Response }
 import server/saved_state
 import ./expiry
 import ./market { Decision }
+import ./pledges
 import ./state { database, State }
 import ./turns { not_yet }
 
@@ -48,6 +49,7 @@ fn plan_and_save(
 
       expiry.free_plots(edit state, id, tx.now)
       if decision is some(made) and market.carry_out(edit state, id, tx.now, made) {
+        pledges.bind(edit state, id)
         return http.empty(204)
       }
 

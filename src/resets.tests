@@ -3,16 +3,12 @@ import tasks
 import server/scenarios {
   anonymous, checkpoint, count_writes_containing, power_loss, Reply, start, wait,
 }
-import ./scenes { code_for, log_in, send_reset, sign_up, valley, with_server }
+import ./scenes { code_for, is_refusal, log_in, send_reset, sign_up, valley, with_server }
 
 const new_password = "a brand new password"
 
 fn try_password(name: Str, password: Str) -> Reply {
   anonymous().post("/login", json.object().put("name", name).put("password", password).finish())
-}
-
-fn is_refusal(reply: Reply, status: Int, reason: Str) -> Bool {
-  reply.status() == status and reply.text_at("error") == reason
 }
 
 test "a grower who forgot their password gets back in, and signs" with scenarios {

@@ -1,9 +1,10 @@
 // Steps that the scenes share. A scene runs the real server on a simulated network, disk and clock.
 import json
+import time
 import server/members
 import server/rules
 import server/saved_state
-import server/scenarios { Reply, TestClient, anonymous, as_user }
+import server/scenarios { Reply, TestClient, anonymous, as_user, checkpoint, move_clock }
 import ./main as server
 import ./state { database }
 
@@ -32,6 +33,11 @@ fn serve_older_accounts() -> u8 {
 
 pub fn with_older_accounts(scene: fn()) {
   scenarios.run(serve_older_accounts, settings: admin_settings, scene)
+}
+
+pub fn set_clock(to: Str) {
+  wanted = time.parse(to) else panic("not a time")
+  move_clock(wanted - Moment.from_ms(checkpoint().at))
 }
 
 pub fn sign_up(name: Str) -> TestClient {
@@ -126,7 +132,21 @@ pub fn TestAuction.settle(self, client: TestClient, plot: Str, verb: Str) -> Rep
   client.post("{@plot(plot)}/{verb}", "")
 }
 
+pub fn TestAuction.sign(self, grower: TestClient, plots: [Str]) {
+  for plot in plots { expect @settle(grower, plot, "sign").status() == 204 }
+}
+
+pub fn TestAuction.decline(self, grower: TestClient, plot: Str) {
+  expect @settle(grower, plot, "decline").status() == 204
+}
+
 pub fn TestAuction.corridor(self) -> Reply { @fund.get("{@path}/corridor") }
+
+// The stage and what's committed, as in "awarded 33".
+pub fn TestAuction.standing(self) -> Text {
+  reply = @corridor()
+  "{reply.text_at("stage")} {reply.int_at("committed")}"
+}
 
 pub fn TestAuction.is_secured(self) -> Bool { json.decode<Bool>(@corridor().json_at("secured")) }
 
@@ -160,4 +180,18 @@ pub fn valley(
   for at, plot in ["a", "b", "c"] { expect auction.bid(ani, plot, 10 + at).status() == 204 }
   for at, plot in ["d", "e", "f"] { expect auction.bid(budi, plot, 20 + at).status() == 204 }
   (auction, ani, budi)
+}
+
+// The valley as an all-or-nothing auction that has just closed.
+pub fn closed_valley(
+  budget: Int,
+  uncut_until: Str = "2040-01-01",
+) -> (TestAuction, TestClient, TestClient) {
+  (auction, ani, budi) = valley(budget, uncut_until, all_or_nothing: true)
+  expect auction.close().status() == 204
+  (auction, ani, budi)
+}
+
+pub fn is_refusal(reply: Reply, status: Int, reason: Str) -> Bool {
+  reply.status() == status and reply.text_at("error") == reason
 }

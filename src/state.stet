@@ -93,13 +93,16 @@ pub PlotIndexes is store.Indexes<PlotKey, Plot> {
 }
 
 // A grower declines an offer, staff let an unanswered one lapse, and a new plan withdraws one that
-// it has no use for. Only a withdrawn offer can be made again.
-pub type Status = open | signed | declined | lapsed | withdrawn
+// it has no use for. Only a withdrawn offer can be made again. A pledge is a signature, in an
+// all-or-nothing auction, that doesn't bind yet.
+pub type Status = open | pledged | signed | declined | lapsed | withdrawn
 
 // `earlier` is none for an offer that's being made for the first time.
 table may_follow(earlier: Status?, later: Status) -> Bool {
   none             | :open               => true
   some(:open)      | _                   => true
+  some(:pledged)   | :open or :lapsed    => false
+  some(:pledged)   | _                   => true
   some(:withdrawn) | :open or :withdrawn => true
   some(:signed)    | :signed             => true
   some(:declined)  | :declined           => true
@@ -109,16 +112,19 @@ table may_follow(earlier: Status?, later: Status) -> Bool {
 
 pub data Offer { amount: Private<Price>, status: Status }
 
-// Whether the fund's money is tied up in it.
-pub fn Offer.is_live(self) -> Bool { @status is :open | :signed }
+// Whether it may yet become a contract.
+pub fn Offer.is_pending(self) -> Bool { @status is :open | :pledged }
 
-pub data OfferIndexes { open_plot: store.Index<Text>, signed_plot: store.Index<Text> }
+// Whether the fund's money is tied up in it.
+pub fn Offer.is_live(self) -> Bool { @status is :open | :pledged | :signed }
+
+pub data OfferIndexes { pending_plot: store.Index<Text>, signed_plot: store.Index<Text> }
 
 pub OfferIndexes is store.Indexes<PlotKey, Offer> {
-  // The store refuses a second open offer for a plot, in whichever auction. A plot may have a
+  // The store refuses a second pending offer for a plot, in whichever auction. A plot may have a
   // contract for each period, and `State.rules` keeps those apart.
   fn add_keys(edit self, key: PlotKey, offer: Offer) {
-    if offer.status is :open { @open_plot.add_unique(key.1) }
+    if offer.is_pending() { @pending_plot.add_unique(key.1) }
     if offer.status is :signed { @signed_plot.add(key.1) }
   }
 }
@@ -146,6 +152,10 @@ pub State is store.Tables
 pub fn State.auction(self, id: Str) -> Auction { error.found(@auctions.get(id)) }
 
 pub fn State.is_bidding(self, id: Str) -> Bool { @auctions.get(id)?.stage is some(:bidding) }
+
+pub fn State.is_all_or_nothing(self, id: Str) -> Bool {
+  @auctions.get(id)?.terms.all_or_nothing == true
+}
 
 pub fn State.check_bidding(self, id: Str) {
   if @auction(id).stage is not :bidding {
@@ -278,16 +288,33 @@ pub State is saved_state.Stored {
     })
 
     kept_status_in_order = tx.keeps_rule(
-      "only an open offer is settled, and only a withdrawn one reopens",
+      "only a pending offer is settled, and only a withdrawn one reopens",
       status_in_order,
     )
     proved require kept_status_in_order
 
-    own_answer = offers.all_changes(before.offers, (_, _, later) => {
-      later?.status is not some(:signed | :declined) or later?.amount.owner == tx.user_id
+    // A pledge already has its grower's signature, so anyone's request may make it a contract.
+    own_answer = offers.all_changes(before.offers, (_, earlier, later) => {
+      later?.status is not some(:pledged | :signed | :declined)
+        or later?.amount.owner == tx.user_id
+        or (earlier?.status == Status.pledged and later?.status == Status.signed)
     })
 
     tx.guard_rule("nobody signs or declines for someone else", own_answer)
+
+    as_offered = offers.all_changes(before.offers, (_, earlier, later) => {
+      later?.status is not some(:pledged | :signed) or later?.amount == earlier?.amount
+    })
+
+    kept_as_offered = tx.keeps_rule("a signature is for the amount that was offered", as_offered)
+    proved require kept_as_offered
+
+    pledges_belong = offers.all_changes(before.offers, ((id, _), _, later) => {
+      later?.status != Status.pledged or after.is_all_or_nothing(id)
+    })
+
+    kept_pledges_belong = tx.keeps_rule("an ordinary auction has no pledges", pledges_belong)
+    proved require kept_pledges_belong
 
     lapsed_by_staff = offers.all_changes(before.offers, (_, _, later) => {
       later?.status != Status.lapsed or tx.role >= staff_role
@@ -297,7 +324,7 @@ pub State is saved_state.Stored {
     proved require kept_lapsed_by_staff
 
     signed_in_time = offers.all_changes(before.offers, ((id, _), _, later) => {
-      later?.status != Status.signed
+      later?.status is not some(:pledged | :signed)
         or (auctions.get(id) is some(auction) and not auction.terms.have_run_out(tx.now))
     })
 
@@ -319,8 +346,10 @@ pub State is saved_state.Stored {
     tx.guard_rule("a plot with a running contract gets no offer", are_free)
 
     // An honest signature breaks this if the clock has been set back into the last contract.
-    are_apart = offers.all_changes(before.offers, ((_, plot), _, later) => {
-      later?.status != Status.signed or after.count_running_contracts(plot, tx.now) <= 1
+    are_apart = offers.all_changes(before.offers, ((_, plot), _, later) => match later?.status {
+      some(:pledged) => after.count_running_contracts(plot, tx.now) == 0
+      some(:signed) => after.count_running_contracts(plot, tx.now) <= 1
+      else => true
     })
 
     tx.guard_rule(
@@ -338,6 +367,13 @@ pub State is saved_state.Stored {
 
     are_complete = changed.all(id => after.offers_are_complete(id))
     tx.guard_rule("offers are only open for a complete corridor", are_complete)
+
+    unsecured = changed.filter(id => after.is_all_or_nothing(id) and not after.is_secured(id))
+    bind_together = offers.all_changes(before.offers, ((id, _), _, later) => {
+      later?.status != Status.signed or not unsecured.has(id)
+    })
+
+    tx.guard_rule("an all-or-nothing auction's contracts make a whole corridor", bind_together)
   }
 }
 
@@ -367,8 +403,17 @@ fn State.is_within_budget(self, id: Str, unseal: fn(Private<Price>) -> Price) ->
 
 fn State.offers_are_complete(self, id: Str) -> Bool {
   auction = @auctions.get(id) else return false
-  if auction.stage is :awarded(chain, _) { return @is_corridor(id, auction.terms, chain) }
-  @offers.all().under(id).values().all(offer => offer.status is not :open)
+  if auction.stage is :awarded(chain, _) {
+    return @is_corridor(id, auction.terms, chain, counts_offers: true)
+  }
+
+  @offers.all().under(id).values().all(offer => not offer.is_pending())
+}
+
+fn State.is_secured(self, id: Str) -> Bool {
+  @auctions.get(id) is some(auction)
+    and auction.stage is :awarded(chain, _)
+    and @is_corridor(id, auction.terms, chain, counts_offers: false)
 }
 
 fn State.bid_fits_plot(self, key: PlotKey) -> Bool {
@@ -392,15 +437,15 @@ fn changed_auctions(before: State, after: State) -> Set<Text> {
   ids
 }
 
-// Whether the chain leads from forest to forest through mature plots that are under offer here, or
-// under contract for as long as the terms ask. It reads the stored rows afresh, and trusts nothing
-// of the planner's.
-fn State.is_corridor(self, id: Str, terms: Terms, chain: [Text]) -> Bool {
+// Whether the chain leads from forest to forest through mature plots that are under contract for as
+// long as the terms ask, or if it `counts_offers`, are under offer or pledged here. It reads the
+// stored rows afresh, and trusts nothing of the planner's.
+fn State.is_corridor(self, id: Str, terms: Terms, chain: [Text], counts_offers: Bool) -> Bool {
   var plots = List<Plot>()
   for at, code in chain {
     plot = @plots.get((id, code)) else return false
-    is_held =
-      @is_under_contract(code, terms.uncut_until) or @offers.get((id, code))?.status == Status.open
+    is_held = @is_under_contract(code, terms.uncut_until)
+      or (counts_offers and @offers.get((id, code)) is some(offer) and offer.is_pending())
     is_joined = at == 0 or plot.lists(chain[at - 1]) or plots[at - 1].lists(code)
     if not (plot.is_mature(terms) and is_held and is_joined) { return false }
     plots.push(plot)

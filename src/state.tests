@@ -113,20 +113,32 @@ fn with_spare_plot(status: Status?, grower: Str = "ani") -> State {
   state
 }
 
-test "only an open offer is settled, and only a withdrawn one reopens" {
+// No route does this, since terms never change.
+fn all_or_nothing(take state: State) -> State {
+  _ = state.auctions.update("x", auction => auction.terms.all_or_nothing = true)
+  state
+}
+
+test "only a pending offer is settled, and only a withdrawn one reopens" {
   (earlier, allowed): (Status?, List<Text>) = each(
     (none, ["open"]),
-    (:open, ["open", "signed", "declined", "lapsed", "withdrawn"]),
+    (:open, ["open", "pledged", "signed", "declined", "lapsed", "withdrawn"]),
+    (:pledged, ["pledged", "signed", "declined", "withdrawn"]),
     (:signed, ["signed"]),
     (:declined, ["declined"]),
     (:lapsed, ["lapsed"]),
     (:withdrawn, ["open", "withdrawn"]),
   )
 
-  before = with_spare_plot(earlier)
+  // The chain is secured, so that a contract may be made in either kind of auction.
+  var before = with_spare_plot(earlier)
+  for plot in ["b", "c"] { set_offer(edit before, plot, :signed) }
+  is_ordinary = earlier != Status.pledged and each(true, false)
+  if not is_ordinary { before = all_or_nothing(before) }
+
   for later in Status.all {
     is_kept = is_allowed(before, role: staff_role, state => set_offer(edit state, "d", later))
-    expect is_kept == allowed.has(later.name)
+    expect is_kept == (allowed.has(later.name) and not (is_ordinary and later is :pledged))
   }
 
   expect is_allowed(before, state => state.offers.remove(("x", "d"))) == (earlier is none)
@@ -145,6 +157,61 @@ test "nobody signs or declines for someone else" {
   expect is_kept == (grower == "ani")
 }
 
+test "nobody makes or declines a pledge for someone else, but anyone's request may bind it" {
+  (earlier, later, is_for_anyone) = each(
+    (Status.open, Status.pledged, false),
+    (Status.open, Status.signed, false),
+    (Status.pledged, Status.declined, false),
+    (Status.pledged, Status.signed, true),
+  )
+
+  grower = each("ani", "budi")
+  var before = all_or_nothing(with_spare_plot(earlier, grower))
+  for plot in ["b", "c"] { set_offer(edit before, plot, :signed) }
+  is_kept = is_allowed(before, state => {
+    _ = state.offers.update(("x", "d"), offer => offer.status = later)
+  })
+
+  expect is_kept == (is_for_anyone or grower == "ani")
+}
+
+test "a signature is for the amount that was offered" {
+  (earlier, later) = each((Status.open, Status.pledged), (Status.pledged, Status.signed))
+  var before = all_or_nothing(awarded())
+  set_offer(edit before, "b", :signed)
+  set_offer(edit before, "c", earlier, amount: 9)
+  expect is_allowed(before, state => set_offer(edit state, "c", later, amount: 9))
+  expect not is_allowed(before, state => set_offer(edit state, "c", later, amount: 10))
+}
+
+// Ani has pledged a, b and c, and the budget has just enough for them.
+fn pledged() -> State {
+  var state = all_or_nothing(awarded())
+  set_budget(edit state, 30)
+  for plot in ["a", "b", "c"] { set_offer(edit state, plot, :pledged) }
+  state
+}
+
+test "an all-or-nothing auction's contracts make a whole corridor" {
+  signed = ["a", "b", "c"].filter(_ => each(false, true))
+  is_kept = is_allowed(pledged(), state => {
+    for plot in signed { set_offer(edit state, plot, :signed) }
+  })
+
+  expect is_kept == (signed.size is 0 | 3)
+}
+
+test "a pledge counts in the budget, needs a corridor, and keeps its plot from other auctions" {
+  var before = pledged()
+  expect before.offers.has_conflict(("y", "b"), Offer { amount: sealed("ani", 10), status: :open })
+  expect not is_allowed(before, state => set_stage(edit state, :no_chain))
+
+  set_offer(edit before, "c", :open)
+  expect is_allowed(before, state => set_offer(edit state, "c", :pledged))
+  set_budget(edit before, 29)
+  expect not is_allowed(before, state => set_offer(edit state, "c", :pledged))
+}
+
 test "only staff let an offer lapse" {
   before = with_spare_plot(:open)
   expect is_allowed(before, role: staff_role, state => set_offer(edit state, "d", :lapsed))
@@ -153,8 +220,9 @@ test "only staff let an offer lapse" {
 
 test "a contract is signed before its last day" {
   midnight = time.parse("2040-01-01T00:00:00Z") else panic("not a time")
-  expect is_allowed(awarded(), now: midnight - 1ms, state => set_offer(edit state, "b", :signed))
-  expect not is_allowed(awarded(), now: midnight, state => set_offer(edit state, "b", :signed))
+  (before, status) = each((awarded(), Status.signed), (all_or_nothing(awarded()), Status.pledged))
+  expect is_allowed(before, now: midnight - 1ms, state => set_offer(edit state, "b", status))
+  expect not is_allowed(before, now: midnight, state => set_offer(edit state, "b", status))
 }
 
 test "an offer is made while it can be signed" {
@@ -263,8 +331,10 @@ test "a plot can't have open offers in two auctions" {
 }
 
 test "a plot is only offered or signed for once all of its contracts have ended" {
-  (earlier, later): (Status?, Status) = each((none, :open), (:withdrawn, :open), (:open, :signed))
+  (earlier, later): (Status?, Status) =
+    each((none, :open), (:withdrawn, :open), (:open, :signed), (:open, :pledged))
   var before = with_spare_plot(earlier)
+  if later is :pledged { before = all_or_nothing(before) }
   for (id, year) in each([("v", 2030), ("w", 2035)], [("v", 2035), ("w", 2030)]) {
     before.auctions.put(id, Auction {
       terms: Terms { ..terms, uncut_until: date(year, 1, 1) },

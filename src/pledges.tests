@@ -1,0 +1,142 @@
+import server/scenarios { power_loss, start }
+import ./scenes { closed_valley, is_refusal, open_auction, set_clock, valley, with_server }
+
+test "pledges become contracts together, with the chain's last signature" with scenarios {
+  with_server(() => {
+    (auction, ani, _) = closed_valley(40)
+    auction.sign(ani, ["a", "b"])
+    expect auction.offers() == "a:pledged b:pledged c:open"
+    expect auction.standing() == "awarded 33" and not auction.is_secured()
+    for at in 0..2 {
+      expect auction.corridor().int_at("offers.{at}.amount") == 10 + at
+      offer = ani.get("/my/plots").json_at("plots.{at}.offer")
+      expect offer == "\{\"status\":\"pledged\",\"amount\":{10 + at}}"
+    }
+
+    expect is_refusal(auction.settle(ani, "a", "sign"), 409, "not_open")
+    expect is_refusal(auction.settle(auction.fund, "a", "lapse"), 409, "not_open")
+
+    power_loss()
+    start([])
+    auction.sign(ani, ["c"])
+    expect auction.offers() == "a:signed b:signed c:signed" and auction.is_secured()
+    expect is_refusal(auction.settle(ani, "a", "decline"), 409, "not_open")
+  })
+}
+
+test "a decline that leaves no corridor frees the pledges, but not an ordinary auction's contracts"
+    with scenarios {
+  with_server(() => {
+    (all_or_nothing, offers, standing, shortfall) = each(
+      (true, "a:withdrawn b:declined c:withdrawn", "over_budget 0", 23),
+      (false, "a:signed b:declined c:signed", "over_budget 22", 45),
+    )
+
+    (auction, ani, _) = valley(40, all_or_nothing: all_or_nothing)
+    _ = auction.close()
+    auction.sign(ani, ["a", "c"])
+    auction.decline(ani, "b")
+    expect auction.offers() == offers and auction.standing() == standing
+    expect auction.corridor().int_at("shortfall") == shortfall
+  })
+}
+
+test "a new plan whose chain is pledged binds it, and withdraws what it doesn't use"
+    with scenarios {
+  with_server(() => {
+    (auction, ani, budi) = closed_valley(96)
+    auction.sign(ani, ["a"])
+    auction.sign(budi, ["d", "e", "f"])
+    expect auction.offers() == "a:pledged b:open c:open d:pledged e:pledged f:pledged"
+    expect auction.corridor().json_at("chain") == `["a","b","c"]` and not auction.is_secured()
+
+    expect auction.settle(auction.fund, "b", "lapse").status() == 204
+    expect auction.offers() == "a:withdrawn b:lapsed c:withdrawn d:signed e:signed f:signed"
+    expect auction.corridor().json_at("chain") == `["d","e","f"]`
+    expect auction.standing() == "awarded 63" and auction.is_secured()
+  })
+}
+
+test "pledges that widen the chain bind with it, and later signatures bind at once" with scenarios {
+  with_server(() => {
+    (auction, ani, budi) = closed_valley(96)
+    auction.sign(budi, ["d"])
+    auction.sign(ani, ["a", "b", "c"])
+    expect auction.offers() == "a:signed b:signed c:signed d:signed e:open f:open"
+
+    auction.sign(budi, ["e"])
+    expect auction.offers() == "a:signed b:signed c:signed d:signed e:signed f:open"
+    auction.decline(budi, "f")
+    expect auction.standing() == "awarded 74" and auction.is_secured()
+  })
+}
+
+test "a pledge outlasts a plan that uses it, and needs a new signature after one that doesn't"
+    with scenarios {
+  with_server(() => {
+    (auction, ani, budi) = closed_valley(70)
+    auction.sign(ani, ["a", "b"])
+    auction.decline(ani, "c")
+    expect auction.offers() == "a:withdrawn b:withdrawn c:declined d:open e:open f:open"
+
+    auction.sign(budi, ["e"])
+    auction.decline(budi, "d")
+    expect auction.offers() == "a:open b:open c:declined d:declined e:pledged f:open"
+    expect auction.corridor().json_at("chain") == `["a","b","e","f"]`
+    expect auction.standing() == "awarded 64"
+
+    auction.decline(budi, "e")
+    expect auction.offers()
+      == "a:withdrawn b:withdrawn c:declined d:declined e:declined f:withdrawn"
+    expect auction.standing() == "no_chain 0"
+  })
+}
+
+test "a pledge keeps its plot from other auctions until its last day, and then never binds"
+    with scenarios {
+  with_server(() => {
+    (auction, ani, _) = closed_valley(40, "2027-03-02")  // Today is 1 March.
+    auction.sign(ani, ["a", "b"])
+    other = open_auction(50)
+    other.enter("a", "ani", [], ["first", "second"])
+    _ = other.bid(ani, "a", 5)
+    expect other.close().status() == 204 and other.standing() == "no_chain 0"
+
+    set_clock("2027-03-02T00:00:00Z")
+    expect is_refusal(auction.settle(ani, "c", "sign"), 409, "expired")
+    expect other.set_budget(50).status() == 204
+    expect other.standing() == "awarded 5" and other.offers() == "a:open" and not other.is_secured()
+    expect auction.standing() == "expired 0"
+    expect auction.offers() == "a:withdrawn b:withdrawn c:withdrawn"
+
+    other.sign(ani, ["a"])
+    expect other.is_secured()
+  })
+}
+
+test "from the last day, a lapse binds no pledged chain" with scenarios {
+  with_server(() => {
+    (auction, _, budi) = closed_valley(96, "2027-03-02")
+    auction.sign(budi, ["d", "e", "f"])
+    set_clock("2027-03-02T00:00:00Z")
+    expect auction.settle(auction.fund, "b", "lapse").status() == 204
+    expect auction.standing() == "expired 0"
+  })
+}
+
+test "another auction's contract stands in for a pledge" with scenarios {
+  with_server(() => {
+    (auction, ani, _) = valley(40, all_or_nothing: true)
+    other = open_auction(50)
+    other.enter("b", "ani", [], ["first", "second"])
+    _ = other.bid(ani, "b", 5)
+    _ = other.close()
+    other.sign(ani, ["b"])
+
+    _ = auction.close()
+    auction.sign(ani, ["a"])
+    expect auction.offers() == "a:pledged c:open"
+    auction.sign(ani, ["c"])
+    expect auction.offers() == "a:signed c:signed" and auction.is_secured()
+  })
+}
