@@ -98,7 +98,7 @@ fn set_budget(staff: Staff<Text>, request: Request, id: Str, new: NewBudget) -> 
       fail error.conflict("the corridor has been awarded", code: "awarded")
     }
 
-    if new.budget < budget {
+    if stage is not :bidding and new.budget < budget {
       fail error.conflict("a budget can't be cut after closing", code: "closed")
     }
 

@@ -35,7 +35,7 @@ fn stop_bidding(edit state: State, id: Str) {
   _ = state.auctions.update(id, auction => auction.stage = :closing)
 }
 
-// Closing can't be undone, so a map that's plainly unfinished is refused.
+// Closing can seldom be undone, so a map that's plainly unfinished is refused.
 fn check_map(state: State, id: Str) {
   plots = state.plots.all().under(id).values()
   if plots.any(plot => not state.unknown_neighbors(id, plot).is_empty()) {

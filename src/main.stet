@@ -20,6 +20,7 @@ import ./offers
 import ./plots
 import ./privacy
 import ./resets
+import ./rounds
 import ./state { admin_role, database, Offer, OfferIndexes, PlotKey, staff_role }
 import ./turns
 
@@ -41,6 +42,7 @@ type Offers = store.Table<PlotKey, Offer, store.InMemory, OfferIndexes>
 claim before market.decide inside turns.run { true }
 claim before Offers.put inside turns.run { true }
 claim before Offers.update inside turns.run { true }
+claim before Offers.remove inside turns.run { true }
 
 // A reset code is the only way to replace a password.
 claim never uses members.set_password except [resets.replace_password]
@@ -54,6 +56,7 @@ fn add_routes(edit router: http.Router<Text>) {
   offers.add_routes(edit router)
   plots.add_routes(edit router)
   resets.add_routes(edit router)
+  rounds.add_routes(edit router)
   router.health("/healthz", () => true)
 }
 

@@ -5,7 +5,8 @@ import server/scenarios { TestClient, anonymous }
 import server/two_worlds
 import ./scenes { log_in, open_auction, sign_up, TestAuction, valley, with_server }
 
-// Gives the grower bids in two auctions. One has closed, and has both open and settled offers.
+// Gives the grower bids in three auctions. One has closed, and has both open and settled offers.
+// Another is all-or-nothing, has been reopened, and has a pledge.
 fn set_up_grower(name: Str) -> Customer {
   (grower, spare) = (sign_up(name), log_in(name))
   (auction, closed) = (open_auction(100), open_auction(100))
@@ -21,6 +22,19 @@ fn set_up_grower(name: Str) -> Customer {
   _ = closed.settle(grower, "{name}-0", "sign")
   _ = closed.settle(grower, "{name}-1", "decline")
   _ = closed.settle(closed.fund, "{name}-2", "lapse")
+
+  second_round = open_auction(100, all_or_nothing: true)
+  for (plot, neighbor, forest) in [("west", "east", "first"), ("east", "west", "second")] {
+    second_round.enter("{name}-{plot}", name, ["{name}-{neighbor}"], [forest])
+    _ = second_round.bid(grower, "{name}-{plot}", 20)
+  }
+
+  _ = second_round.close()
+  _ = second_round.settle(grower, "{name}-east", "decline")
+  _ = second_round.reopen()
+  _ = second_round.bid(grower, "{name}-east", 30)
+  _ = second_round.close()
+  _ = second_round.settle(grower, "{name}-west", "sign")
 
   _ = sign_up("{name}-clerk")
   _ = auction.fund.put("/staff/{name}-clerk", "")
@@ -45,6 +59,7 @@ fn set_up_grower(name: Str) -> Customer {
       "PUT /auctions/:id/budget",
       "POST /auctions/:id/plots/:plot/lapse",
       "POST /auctions/:id/close",
+      "POST /auctions/:id/reopen",
       "GET /auctions/:id/corridor",
       "GET /auctions/:id/plots",
       "PUT DELETE /auctions/:id/plots/:plot",

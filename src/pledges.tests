@@ -108,6 +108,7 @@ test "a pledge keeps its plot from other auctions until its last day, and then n
     expect other.standing() == "awarded 5" and other.offers() == "a:open" and not other.is_secured()
     expect auction.standing() == "expired 0"
     expect auction.offers() == "a:withdrawn b:withdrawn c:withdrawn"
+    expect is_refusal(auction.reopen(), 409, "cannot_reopen")
 
     other.sign(ani, ["a"])
     expect other.is_secured()

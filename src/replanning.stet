@@ -42,6 +42,10 @@ fn plan_and_save(
   loop {
     response = database.write(request, caller, (state, tx) => {
       change(edit state)
+
+      // The auction was reopened while this request waited for its turn.
+      if state.is_bidding(id) { return http.empty(204) }
+
       if state.auction(id).terms.have_run_out(tx.now) {
         expiry.end(edit state, id)
         return http.empty(204)

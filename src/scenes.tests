@@ -127,6 +127,8 @@ pub fn TestAuction.set_budget(self, budget: Int) -> Reply {
 
 pub fn TestAuction.close(self) -> Reply { @fund.post("{@path}/close", "") }
 
+pub fn TestAuction.reopen(self) -> Reply { @fund.post("{@path}/reopen", "") }
+
 // `verb` is "sign", "decline" or "lapse".
 pub fn TestAuction.settle(self, client: TestClient, plot: Str, verb: Str) -> Reply {
   client.post("{@plot(plot)}/{verb}", "")

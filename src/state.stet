@@ -63,6 +63,10 @@ pub fn Stage.label(self) -> Text {
 
 pub data Auction { terms: Terms, budget: Money, stage: Stage = :bidding }
 
+pub fn Auction.can_reopen(self, now: Moment) -> Bool {
+  @terms.all_or_nothing and @stage is :over_budget(_) | :no_chain and not @terms.have_run_out(now)
+}
+
 // The fund's code for a piece of land, which is the same in every auction. It has no capitals, so
 // that "A1" and "a1" can't be paid for as two plots.
 pub type PlotId = Text where is_plot_id(it), "must be up to 64 of a-z, 0-9, '.' and '-'"
@@ -224,14 +228,33 @@ pub State is saved_state.Stored {
     tx.guard_rule("a bid is from its plot's grower", bids_fit)
 
     closing_is_final = plots.all_changes(before.plots, ((id, _), _, _) => before.is_bidding(id))
-      and bids.all_changes(before.bids, ((id, _), _, _) => before.is_bidding(id))
-      and auctions.all_changes(before.auctions, (id, earlier, _) => {
-        earlier is none or before.is_bidding(id) or not after.is_bidding(id)
+      and bids.all_changes(before.bids, (key, _, later) => {
+        was_refused = before.offers.get(key)?.status is some(:declined | :lapsed)
+        before.is_bidding(key.0) or (after.is_bidding(key.0) and was_refused and later is none)
       })
 
     kept_closing_is_final =
-      tx.keeps_rule("plots and bids never change after closing", closing_is_final)
+      tx.keeps_rule("plots and bids never change while bidding is closed", closing_is_final)
     proved require kept_closing_is_final
+
+    rightly_reopened = auctions.all_changes(before.auctions, (id, earlier, _) => {
+      earlier is none
+        or before.is_bidding(id)
+        or not after.is_bidding(id)
+        or (tx.role >= staff_role and earlier is some(was) and was.can_reopen(tx.now))
+    })
+
+    kept_rightly_reopened = tx.keeps_rule(
+      "only staff reopen an auction, and only an all-or-nothing one with no corridor",
+      rightly_reopened,
+    )
+    proved require kept_rightly_reopened
+
+    closed_first = auctions.all_changes(before.auctions, (id, _, later) => {
+      not before.is_bidding(id) or later?.stage is some(:bidding | :closing)
+    })
+
+    tx.guard_rule("only closing ends the bidding", closed_first)
 
     budget_stands = auctions.all_changes(before.auctions, (_, earlier, later) => {
       if earlier is some(was) and later is some(auction) {
@@ -273,7 +296,7 @@ pub State is saved_state.Stored {
     proved require kept_are_mature
 
     as_asked = offers.all_changes(before.offers, (key, earlier, later) => {
-      later is some(offer) and (earlier?.amount == offer.amount or bids.get(key) == offer.amount)
+      later is none or later?.amount == earlier?.amount or later?.amount == bids.get(key)
     })
 
     kept_as_asked = tx.keeps_rule("an offer is for the price that its grower asked", as_asked)
@@ -283,8 +306,12 @@ pub State is saved_state.Stored {
     kept_contracts_stand = tx.keeps_rule("a signed contract never changes", contracts_stand)
     proved require kept_contracts_stand
 
-    status_in_order = offers.all_changes(before.offers, (_, earlier, later) => {
-      later is some(offer) and may_follow(earlier?.status, offer.status)
+    status_in_order = offers.all_changes(before.offers, ((id, _), earlier, later) => {
+      if later is some(offer) {
+        may_follow(earlier?.status, offer.status)
+      } else {
+        after.is_bidding(id)
+      }
     })
 
     kept_status_in_order = tx.keeps_rule(
@@ -367,6 +394,9 @@ pub State is saved_state.Stored {
 
     are_complete = changed.all(id => after.offers_are_complete(id))
     tx.guard_rule("offers are only open for a complete corridor", are_complete)
+
+    start_afresh = changed.all(id => not after.is_bidding(id) or offers.count_under(id) == 0)
+    tx.guard_rule("an auction that takes bids has no offers", start_afresh)
 
     unsecured = changed.filter(id => after.is_all_or_nothing(id) and not after.is_secured(id))
     bind_together = offers.all_changes(before.offers, ((id, _), _, later) => {

@@ -82,7 +82,7 @@ fn awarded() -> State {
   state
 }
 
-test "plots and bids never change after closing" {
+test "plots and bids never change while bidding is closed" {
   expect not is_allowed(awarded(), state => state.bids.put(("x", "b"), sealed("ani", 11)))
   expect not is_allowed(awarded(), state => {
     _ = state.plots.update(("x", "b"), plot => plot.tree_age = 1)
@@ -347,4 +347,60 @@ test "a plot is only offered or signed for once all of its contracts have ended"
   midnight = time.parse("2035-01-01T00:00:00Z") else panic("not a time")
   expect not is_allowed(before, now: midnight - 1ms, state => set_offer(edit state, "d", later))
   expect is_allowed(before, now: midnight, state => set_offer(edit state, "d", later))
+}
+
+// Ani has declined b, which has left the auction at this stage.
+fn without_corridor(stage: Stage = :no_chain) -> State {
+  var state = all_or_nothing(bidding())
+  set_stage(edit state, stage)
+  set_offer(edit state, "a", :withdrawn)
+  set_offer(edit state, "b", :declined)
+  state
+}
+
+fn reopen(edit state: State) {
+  set_stage(edit state, :bidding)
+  for plot in ["a", "b"] { state.offers.remove(("x", plot)) }
+  state.bids.remove(("x", "b"))
+}
+
+test "only staff reopen an auction, and only an all-or-nothing one with no corridor" {
+  before = without_corridor(each(Stage.no_chain, Stage.over_budget(5)))
+  midnight = time.parse("2040-01-01T00:00:00Z") else panic("not a time")
+  expect is_allowed(before, staff_role, midnight - 1ms, state => reopen(edit state))
+  expect not is_allowed(before, staff_role, midnight, state => reopen(edit state))
+  expect not is_allowed(before, state => reopen(edit state))
+
+  var ordinary = copy before
+  _ = ordinary.auctions.update("x", auction => auction.terms.all_or_nothing = false)
+  expect not is_allowed(ordinary, role: staff_role, state => reopen(edit state))
+  for stage in [Stage.closing, :expired, :awarded(["a", "b", "c"], 1)] {
+    expect not is_allowed(without_corridor(stage), role: staff_role, state => reopen(edit state))
+  }
+}
+
+test "reopening clears every offer but no contract, and drops only the bids that were refused" {
+  var before = without_corridor()
+  expect not is_allowed(before, role: staff_role, state => state.bids.remove(("x", "b")))
+
+  slip = each(0..3)
+  expect not is_allowed(before, role: staff_role, state => {
+    reopen(edit state)
+    match slip {
+      0 => set_offer(edit state, "a", :withdrawn)
+      1 => state.bids.remove(("x", "a"))
+      else => state.bids.put(("x", "b"), sealed("ani", 11))
+    }
+  })
+
+  set_offer(edit before, "a", :signed)
+  expect not is_allowed(before, role: staff_role, state => reopen(edit state))
+}
+
+test "only closing ends the bidding" {
+  expect is_allowed(bidding(), state => set_stage(edit state, :closing))
+  expect not is_allowed(
+    bidding(),
+    state => set_stage(edit state, each(Stage.no_chain, Stage.expired)),
+  )
 }
