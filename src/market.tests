@@ -3,6 +3,8 @@ import time
 import server/saved_state
 import ./expiry
 import ./model { grid }
+import ./pledges
+import ./rounds
 import ./state { Auction, Forest, grower_role, PlotId, staff_role, Status }
 
 // Adds an auction whose bidding has closed. Plot i is called "i". One whose price is 0 has no bid.
@@ -149,7 +151,9 @@ data Sale {
   until_year: Int,
   budget: Int,
   young: Int,
+  all_or_nothing: Bool = false,
   open: Int = 0,
+  pledged: Int = 0,
   signed: Int = 0,
   refused: Int = 0,
 }
@@ -181,14 +185,15 @@ fn Sale.choices(self, sales: [Sale], year: Int) -> (Int, Int) {
   for other in sales {
     if other.until_year <= year { continue }
     barred |= other.signed
-    if other.id != @id { barred |= other.open }
+    if other.id != @id { barred |= other.open | other.pledged }
     if other.until_year >= @until_year { free |= other.signed }
   }
 
   (free & ~@young, ((1 << @land.size) - 1) & ~barred)
 }
 
-// Checks the plan that has just been made for a sale, and returns the plots that are under offer.
+// Checks the plan that has just been made for a sale, and returns the plots that are under offer
+// or pledged.
 fn check_plan(state: State, sale: Sale, sales: [Sale], year: Int) -> Int {
   (free, for_sale) = sale.choices(sales, year)
   money = sale.budget - model.price_of(sale.land, sale.signed)
@@ -198,7 +203,8 @@ fn check_plan(state: State, sale: Sale, sales: [Sale], year: Int) -> Int {
     .map(set => model.price_of(sale.land, set))
     .min()
 
-  (stage, offered) = (state.auction(sale.id).stage, set_of(plots_with(state, sale.id, :open)))
+  stage = state.auction(sale.id).stage
+  offered = set_of(plots_with(state, sale.id, :open) + plots_with(state, sale.id, :pledged))
   :awarded(chain, width) = stage else {
     expect offered == 0 and (least is none or least is some(cost) and cost > money)
     expect stage == if least is some(cost) { :over_budget(cost - money) } else { :no_chain }
@@ -224,12 +230,43 @@ fn check_plan(state: State, sale: Sale, sales: [Sale], year: Int) -> Int {
 
 fn check_offers(state: State, sale: Sale) {
   with_status = Status.all.map(status => set_of(plots_with(state, sale.id, status)))
-  [open, _, signed, declined, lapsed, _] = with_status else panic("there are six")
+  [open, pledged, signed, declined, lapsed, _] = with_status else panic("there are six")
   expect (open, signed, declined | lapsed) == (sale.open, sale.signed, sale.refused)
+  expect pledged == sale.pledged
   for plot, site in sale.land {
+    expect state.bids.has((sale.id, "{plot}")) == (site.price > 0)
     offer = state.offers.get((sale.id, "{plot}")) else continue
     expect offer.amount == Private(grower_of(plot), Price(site.price))
   }
+}
+
+// The pledges become contracts if each plot of the chain is pledged or can be had for nothing.
+fn Sale.bind(edit self, stage: Stage, free: Int) {
+  if stage is :awarded(chain, _) and (set_of(chain) & ~(@pledged | free)) == 0 {
+    @signed |= @pledged
+    @pledged = 0
+  }
+}
+
+// The plots that were refused lose their bids, and may be offered for again.
+fn Sale.reopen(edit self) {
+  for plot in 0..@land.size {
+    if model.has(@refused, plot) { @land[plot].price = 0 }
+  }
+
+  @refused = 0
+}
+
+// About half of the plots get a new bid, and then the bidding is stopped.
+fn bid_again(edit state: State, edit sale: Sale, edit rng: random.Rng) {
+  for plot in 0..sale.land.size {
+    if rng.below(2) == 0 { continue }
+    price = Price(1 + rng.below(7))
+    sale.land[plot].price = u32(price)
+    state.bids.put((sale.id, "{plot}"), Private(grower_of(plot), price))
+  }
+
+  _ = state.auctions.update(sale.id, auction => auction.stage = :closing)
 }
 
 test "auctions that share their land each get the plan that a plain model does" (seed: u64) {
@@ -240,19 +277,39 @@ test "auctions that share their land each get the plan that a plain model does" 
   var sales = List<Sale>()
   for id in ["x", "x0", "y"] { sales.push(add_random_sale(edit state, edit rng, id, map)) }
 
+  for at in 0..each(0, 2) {
+    sales[at].all_or_nothing = true
+    _ = state.auctions.update(sales[at].id, auction => auction.terms.all_or_nothing = true)
+  }
+
   // No sale has ended in the first 24 steps. The rest are at the very start of 2040 and of 2041.
   for year in List.filled(24, 2039) + List.filled(8, 2040) + List.filled(8, 2041) {
     (before, at, now) = (copy state, rng.below(sales.size), new_year(year))
     if sales[at].until_year <= year { continue }
     var sale = sales[at], author = Text("fund"), plans = true
-    if rng.choice(plots_with(state, sale.id, :open)) is some(code) {
+    signature = if sale.all_or_nothing { Status.pledged } else { Status.signed }
+    answers = plots_with(state, sale.id, :open)
+        .flat_map(code => [signature, signature, :declined, :lapsed].map(status => (code, status)))
+      + plots_with(state, sale.id, :pledged).map(code => (code, Status.declined))
+
+    if rng.choice(answers) is some((code, status)) {
       plot = code.to_int() else panic("not a number")
-      status = [Status.signed, :signed, :declined, :lapsed][rng.below(4)]
       answer(edit state, sale.id, code, status)
       if status is not :lapsed { author = grower_of(plot) }
-      plans = status is not :signed
+      plans = status != signature
       sale.open &= ~(1 << plot)
-      if status is :signed { sale.signed |= 1 << plot } else { sale.refused |= 1 << plot }
+      sale.pledged &= ~(1 << plot)
+      match status {
+        :signed => sale.signed |= 1 << plot
+        :pledged => sale.pledged |= 1 << plot
+        else => sale.refused |= 1 << plot
+      }
+    } else if sale.all_or_nothing
+        and state.auction(sale.id).stage is :over_budget(_) | :no_chain
+        and rng.below(2) == 0 {
+      rounds.start_round(edit state, sale.id, now)
+      sale.reopen()
+      plans = false
     } else if state.auction(sale.id).stage is not :awarded(_, _) {
       sale.budget += rng.below(5)
       _ = state.auctions.update(sale.id, auction => auction.budget = sale.budget)
@@ -264,11 +321,22 @@ test "auctions that share their land each get the plan that a plain model does" 
     if plans {
       expiry.free_plots(edit state, sale.id, now)
       for edit other in sales {
-        if other.until_year <= year { other.open = 0 }
+        if other.until_year <= year {
+          other.open = 0
+          other.pledged = 0
+        }
       }
 
       _ = replan(edit state, sale.id, now)
-      sales[at].open = check_plan(state, sale, sales, year)
+      offered = check_plan(state, sale, sales, year)
+      sales[at].pledged &= offered
+      sales[at].open = offered & ~sales[at].pledged
+    }
+
+    pledges.bind(edit state, sale.id)
+    sales[at].bind(state.auction(sale.id).stage, sale.choices(sales, year).0)
+    if sale.all_or_nothing and sales[at].signed != 0 {
+      expect model.can_cross(map, sale.choices(sales, year).0)
     }
 
     role = if author == "fund" { staff_role } else { grower_role }
@@ -277,7 +345,11 @@ test "auctions that share their land each get the plan that a plain model does" 
     expect tx.broken_rule is none
     for each_sale in sales { check_offers(state, each_sale) }
     for plot in 0..map.size {
-      expect sales.count(it => it.until_year > year and model.has(it.open | it.signed, plot)) <= 1
+      expect sales.count(
+        it => it.until_year > year and model.has(it.open | it.pledged | it.signed, plot)
+      ) <= 1
     }
+
+    if state.is_bidding(sale.id) { bid_again(edit state, edit sales[at], edit rng) }
   }
 }

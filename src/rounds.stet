@@ -23,7 +23,7 @@ fn reopen(staff: Staff<Text>, request: Request, id: Str) -> Response {
   )
 }
 
-fn start_round(edit state: State, id: Str, now: Moment) {
+pub fn start_round(edit state: State, id: Str, now: Moment) {
   if not state.auction(id).can_reopen(now) {
     fail error.conflict("the auction can't be reopened", code: "cannot_reopen")
   }
