@@ -187,3 +187,34 @@ test "a price stays secret once it's been offered, whatever becomes of the offer
     pry(auction, "e", [ani])
   })
 }
+
+// Budi's price for e is pledged, withdrawn, carried into a second round, and then signed for.
+test "a price stays secret as a pledge, and across rounds" with scenarios {
+  set_time_limit(5m)
+  two_worlds.run(with_server, worlds => {
+    (auction, ani, budi) = valley(200, all_or_nothing: true)
+    _ = worlds.secretly_either(
+      owner: budi,
+      outsiders: [ani, anonymous()],
+      () => auction.bid(budi, "e", 21),
+      () => auction.bid(budi, "e", 29),
+    )
+
+    _ = auction.close()
+    auction.sign(budi, ["e"])
+    expect auction.offers().contains("e:pledged")
+    pry(auction, "e", [ani])
+
+    auction.decline(ani, "c")
+    auction.decline(budi, "f")
+    expect auction.reopen().status() == 204
+    pry(auction, "e", [ani])
+
+    _ = auction.bid(ani, "c", 12)
+    _ = auction.close()
+    auction.sign(budi, ["e"])
+    auction.sign(ani, ["a", "b", "c"])
+    expect auction.offers().contains("e:signed")
+    pry(auction, "e", [ani])
+  })
+}

@@ -1,3 +1,4 @@
+import tasks
 import server/scenarios { power_loss, start }
 import ./scenes { closed_valley, is_refusal, open_auction, set_clock, valley, with_server }
 
@@ -139,5 +140,76 @@ test "another auction's contract stands in for a pledge" with scenarios {
     expect auction.offers() == "a:pledged c:open"
     auction.sign(ani, ["c"])
     expect auction.offers() == "a:signed c:signed" and auction.is_secured()
+  })
+}
+
+test "a chain's last two signatures bind it, though they come at once" with scenarios {
+  with_server(() => {
+    (auction, ani, _) = closed_valley(40)
+    auction.sign(ani, ["a"])
+    statuses = simulate(only: [], () => {
+      tasks.map_index(2, at => auction.settle(ani, ["b", "c"][at], "sign").status())
+    })
+
+    expect statuses == [204, 204] and auction.offers() == "a:signed b:signed c:signed"
+  })
+}
+
+test "if the last signature races the decline of a pledge, all of the chain binds or none"
+    with scenarios {
+  with_server(() => {
+    (auction, ani, _) = closed_valley(40)
+    auction.sign(ani, ["a", "b"])
+    answers = [("c", "sign"), ("a", "decline")]
+    statuses = simulate(only: [], () => {
+      tasks.map_index(2, at => auction.settle(ani, answers[at].0, answers[at].1).status())
+    })
+
+    outcome = (statuses, auction.offers())
+    expect outcome == ([204, 409], "a:signed b:signed c:signed")
+      or outcome == ([409, 204], "a:declined b:withdrawn c:withdrawn")
+  })
+}
+
+test "whatever fails, pledges bind together with the signature or plan that secures them"
+    with scenarios {
+  with_server(() => {
+    (auction, ani, budi) = closed_valley(96)
+    auction.sign(ani, ["a", "c"])
+    auction.sign(budi, ["d", "e", "f"])
+    (verb, bound) = each(
+      ("sign", "a:signed b:signed c:signed d:signed e:signed f:signed"),
+      ("decline", "a:withdrawn b:declined c:withdrawn d:signed e:signed f:signed"),
+    )
+
+    (before, retrying) = (auction.offers(), ani.with_header("idempotency-key", verb))
+    reply = simulate(() => auction.settle(retrying, "b", verb))
+    offers = auction.offers()
+    expect offers == bound or (offers == before and reply.end is not :status(204))
+    expect auction.settle(retrying, "b", verb).status() == 204 and auction.offers() == bound
+  })
+}
+
+test "no pledge is made or bound while the clock is set back into its plot's last contract"
+    with scenarios {
+  with_server(() => {
+    (auction, ani, _) = valley(40, all_or_nothing: true)
+    earlier = open_auction(50, "2027-03-02")
+    earlier.enter("a", "ani", [], ["first", "second"])
+    _ = earlier.bid(ani, "a", 5)
+    _ = earlier.close()
+    earlier.sign(ani, ["a"])
+    set_clock("2027-03-02T01:00:00Z")
+    _ = auction.close()
+    auction.sign(ani, ["b"])
+
+    for plot in ["a", "c"] {
+      set_clock("2027-03-01T23:00:00Z")
+      expect auction.settle(ani, plot, "sign").status() == 409
+      set_clock("2027-03-02T01:00:00Z")
+      auction.sign(ani, [plot])
+    }
+
+    expect auction.offers() == "a:signed b:signed c:signed"
   })
 }
