@@ -3,51 +3,12 @@
 // The map is a wedge that grows from one plot at the first forest. That's the slowest shape that we
 // know of, since each column is the narrowest part in its turn.
 import exec
-import json { Json }
-import settings
+import json
 import tasks
 import web
-
-const plot_count = 2_000
-const top_price = 4_000_000_000
-const password = "a long password"
-
-data Survey is Json { grower: Text, tree_age: Int, neighbors: List<Text>, forests: List<Text> }
-data Offer is Json { plot: Text, status: Text }
-data Corridor is Json { budget: Int, committed: Int, chain: List<Text>, offers: List<Offer> }
-
-// Starts the server, and waits until it says that it's ready.
-fn start() -> exec.Child {
-  program = settings.program("PROGRAM") else panic("PROGRAM isn't set")
-  options = exec.Start {
-    output: :pipe,
-    settings: [
-      exec.EnvVar { name: "ADMIN_NAME", value: "fund" },
-      exec.EnvVar { name: "ADMIN_PASSWORD", value: password },
-    ],
-    overrides: exec.any_environment(),
-  }
-
-  :started(server) = exec.start(program, options) else panic("the server didn't start")
-  if Exec.stream(server, :output)?.next() is none { panic("the server didn't start") }
-  server
+import ./client {
+  code, Corridor, Offer, open_auction, plot_count, put, signed_in, start, Survey, top_price,
 }
-
-fn signed_in(route: Url, name: Str) -> web.Client {
-  url = settings.url("URL") else panic("URL isn't set")
-  var client = web.Client { site: web.site(url), timeout: 120s }
-  login = json.object().put("name", name).put("password", password).finish()
-  token = client.post(route, :json(login)).json().at("token").text()
-  client.auth = web.bearer_from_secret(token, url)
-  client
-}
-
-fn put(client: web.Client, path: Url, body: json.Whole) {
-  _ = client.request(path, web.Request { method: "PUT", body: :json(body) })
-}
-
-// A plot's id, at the greatest length.
-fn code(cell: (Int, Int)) -> Text { "{cell.0}.{cell.1}".pad_start(64, 'p') }
 
 fn enter_wedge(fund: web.Client, grower: web.Client, id: Str) {
   var cells = List<(Int, Int)>()
@@ -111,14 +72,7 @@ fn sign_until_declined(fund: web.Client, grower: web.Client, id: Str, refused: S
 fn main() {
   var server = start()
   (fund, ani) = (signed_in("/login", "fund"), signed_in("/join", "ani"))
-  terms = json.object()
-    .put("first_forest", "Baluran")
-    .put("second_forest", "Ijen")
-    .put("mature_age", 20)
-    .put("uncut_until", "2999-01-01")
-    .put("budget", plot_count * top_price / 2)
-    .finish()
-  id = fund.post("/auctions", :json(terms)).json().at("id").text()
+  id = open_auction(fund, plot_count * top_price / 2, all_or_nothing: false)
   enter_wedge(fund, ani, id)
 
   extra = json.encode(Survey { grower: "ani", tree_age: 30, neighbors: [], forests: [] })
