@@ -150,3 +150,24 @@ pub spec fn offers_suit(before: State, after: State, id: Text, stage: Stage) -> 
     every code: Text { status_of(after, id, code) is not some(:open | :pledged) }
   }
 }
+
+// Whether every plot of the auction's chain is under a contract that lasts long enough.
+pub spec fn is_secured(state: State, id: Text) -> Bool {
+  state.auctions.row(id)?.stage is some(:awarded(chain, _))
+    and every code in chain { is_held(state, id, code) }
+}
+
+// Whether it's all-or-nothing, and every plot of its chain is pledged or under such a contract.
+pub spec fn has_agreed(state: State, id: Text) -> Bool {
+  state.auctions.row(id) is some(auction)
+    and auction.terms.all_or_nothing
+    and auction.stage is :awarded(chain, _)
+    and every code in chain {
+      status_of(state, id, code) is some(:pledged) or is_held(state, id, code)
+    }
+}
+
+pub spec fn is_newly_signed(before: State, after: State, key: PlotKey) -> Bool {
+  status_of(after, key.0, key.1) is some(:signed)
+    and status_of(before, key.0, key.1) is not some(:signed)
+}

@@ -4,6 +4,7 @@ import time
 import server/private_rows { Private }
 import server/saved_state { Tx }
 import server/store
+import ./award
 
 // Anyone who signs up is a grower. An admin is staff, and also appoints staff.
 pub const grower_role = 0
@@ -404,6 +405,15 @@ pub State is saved_state.Stored {
     })
 
     tx.guard_rule("an all-or-nothing auction's contracts make a whole corridor", bind_together)
+
+    // No route can make such a contract while a plot of the chain is left without one.
+    if not tx.skips_proof {
+      proved require every key: PlotKey {
+        if after.is_all_or_nothing(key.0) and award.is_newly_signed(before, after, key) {
+          award.is_secured(after, key.0)
+        }
+      }
+    }
   }
 }
 
