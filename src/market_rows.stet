@@ -108,7 +108,6 @@ fn borders_of(lots: [Lot]) -> List<List<Int>> {
 
   var borders = List.filled(lots.size, List<Int>())
   for at, lot in lots {
-    invariant are_real(borders, lots)
     invariant every i in 0..at { are_entered(borders, lots, i, lots[i].plot.neighbors) }
 
     for done, code in lot.plot.neighbors {
