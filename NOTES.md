@@ -4,8 +4,8 @@
 None.
 
 ## Decisions
-- **Widening is offered at closing,** and doesn't wait for the chain to be signed. *Known limit* of an
-  ordinary auction: if a decline leaves no corridor within the budget, signed contracts stand and
+- **Widening is offered at closing,** and doesn't wait for the chain to be signed. *Known limit* of
+  an ordinary auction: if a decline leaves no corridor within the budget, signed contracts stand and
   every unsigned offer is withdrawn, so the fund can be left paying for part of a corridor. Widening
   makes that likelier, as its contracts can use up the money that a reroute needs. In 286 trial
   auctions, waiting would only have cut those left with part of a corridor from 117 to 95. An
@@ -68,14 +68,16 @@ None.
   another auction may offer for the plot, at the price bid there. It stays `signed`, with its
   amount, and still counts in its own auction's `committed`.
 - Dates go by the machine's clock. If that's set back into a contract that had ended, signing the
-  plot's next offer gets 409 until it has ended again.
+  plot's next offer gets 409 until it has ended again. So does a signature that would bind a pledge
+  for that plot.
 - The date alone plans nothing again. An auction with no corridor tries again when staff set its
   budget, even to the same amount.
 - An offer can't be made or signed from the start of its `uncut_until` day, in UTC. From then, a
   closing, decline, lapse or new budget makes the auction `expired`, which withdraws its open offers
   and drops its chain and width. So does a plan for another auction that has the plot of one of
   those offers. Until then they're still shown as open.
-- A signature counts from when it gets its turn, and not from when it was sent.
+- A signature counts from when it gets its turn, and not from when it was sent. So does a new
+  budget: if the auction has been reopened by then, it's set as during bidding, and plans nothing.
 - Staff see a price only while it's offered, pledged or signed, and a shortfall if there's no
   corridor. Growers see neither the budget nor anyone else's plots or offers.
 - Staff can't have plots, and someone who has plots can't be made staff.

@@ -5,7 +5,8 @@ cheapest unbroken corridor of trees between two forests.
 
 Staff open an auction and enter its plots, and growers name a price for each of theirs. At closing
 the service offers contracts for the cheapest chain of mature plots, and spends what's left on
-widening it. If a grower declines, it plans again and keeps the contracts that are signed.
+widening it. If a grower declines, it plans again and keeps the contracts that are signed. In
+an all-or-nothing auction, no contract is made until a whole chain has agreed.
 
 ## Running it
 
@@ -36,6 +37,43 @@ send $ani POST $plots/a/sign
 send $fund GET /auctions/$id/corridor
 ```
 
+## All-or-nothing auctions
+
+In an ordinary auction each signature is a contract, so a late decline can leave the fund paying for
+trees that join nothing. With `all_or_nothing`, a signature is only a pledge until every plot of the
+chain is pledged, or under a contract that lasts long enough. Then all the pledges become contracts
+together, and later signatures bind at once. If no corridor is left, nothing is owed, and staff can
+reopen the bidding. This goes on from the example above:
+
+```sh
+id=$(send $fund POST /auctions '{"first_forest":"Baluran","second_forest":"Raung","mature_age":20,
+  "uncut_until":"2040-01-01","budget":50000000,"all_or_nothing":true}' | field id)
+plots=/auctions/$id/plots
+send $fund PUT $plots/c '{"grower":"ani","tree_age":25,"neighbors":["d"],"forests":["first"]}'
+send $fund PUT $plots/d '{"grower":"ani","tree_age":31,"neighbors":[],"forests":["second"]}'
+send $ani PUT $plots/c/bid '{"price":12000000}'
+send $ani PUT $plots/d/bid '{"price":15000000}'
+send $fund POST /auctions/$id/close
+send $ani POST $plots/c/sign           # c is pledged
+send $ani POST $plots/d/decline        # no_chain, and c is withdrawn
+
+send $fund POST /auctions/$id/reopen   # c keeps its bid, and d's is dropped
+send $ani PUT $plots/d/bid '{"price":18000000}'
+send $fund POST /auctions/$id/close
+send $ani POST $plots/c/sign           # c needs a new signature
+send $ani POST $plots/d/sign           # both are signed
+send $fund GET /auctions/$id/corridor  # "secured":true
+```
+
+- A grower may decline their pledge, but staff can't let it lapse. Otherwise it's like an open
+  offer: it counts in `committed`, keeps its plot from other auctions, and is withdrawn when the
+  auction expires, or by a plan that doesn't use it.
+- An auction can be reopened while it's `over_budget` or `no_chain`, before its `uncut_until` day,
+  any number of times. That clears its offers, and drops the bids for plots that were declined or
+  lapsed. The map, the budget and the prices can then be changed as before the first closing.
+- **Growers who had an offer may ask for more in the next round.** They've learned that the fund
+  wanted their plot at that price, and that it still has no corridor.
+
 ## Routes
 
 Money is in whole rupiah. `…` stands for `/auctions/:id`.
@@ -47,14 +85,15 @@ Money is in whole rupiah. `…` stands for `/auctions/:id`.
 | Members | `GET /auctions`, `GET …` | The terms, and whether bids are taken |
 | Growers | `GET /my/plots` | Their plots, prices and offers |
 | | `PUT` or `DELETE …/plots/:plot/bid` | Names or withdraws a price, until closing |
-| | `POST …/plots/:plot/sign` or `/decline` | Answers an open offer |
-| Staff | `POST /auctions` | Opens an auction |
+| | `POST …/plots/:plot/sign` or `/decline` | Answers an open offer, or declines a pledge |
+| Staff | `POST /auctions` | Opens an auction, which may be `all_or_nothing` |
 | | `PUT` or `DELETE …/plots/:plot` | Enters, corrects or removes a plot, until closing |
 | | `GET …/plots` | The map, and which plots have a bid |
 | | `POST …/close` | Ends the bidding, and makes the offers |
 | | `GET …/corridor` | The stage, the chain, its width, whether it's `secured`, the offers and their total |
 | | `POST …/plots/:plot/lapse` | Treats an unanswered offer as declined |
 | | `PUT …/budget` | Sets `budget`. After closing, it tries again for a corridor |
+| | `POST …/reopen` | Takes bids again in an all-or-nothing auction that has no corridor |
 | Admin | `PUT` or `DELETE /staff/:name` | Appoints or dismisses a member of staff |
 | | `POST /members/:name/reset` | Returns a `code` for a member who has forgotten their password |
 
@@ -85,33 +124,51 @@ panic. A change that panics isn't saved.
 
 **Proved of each plan that's saved** (src/award.stet has the exact terms)
 - An awarded chain joins the forests through mature plots on the stored map, and no other chain
-  that the auction could use costs less at the stored prices. Each of its plots is under offer, or
-  under a contract that lasts long enough.
+  that the auction could use costs less at the stored prices. Each of its plots is under offer,
+  pledged, or under a contract that lasts long enough.
 - `over_budget` means that the cheapest chain costs exactly `shortfall` more than is left, and
-  `no_chain` that there's none. Either way, no offer stays open.
-- Its offers are only for plots that have a bid, haven't been declined or lapsed in this auction,
-  and have no running contract or open offer in another. A contract that has ended keeps no plot out
-  of the chain. Apart from those offers and its stage, it changes nothing.
+  `no_chain` that there's none. Either way, no offer stays open or pledged.
+- Its offers are only for plots that have a bid, haven't been declined or lapsed in this round,
+  and have no running contract, open offer or pledge in another auction. A contract that has ended
+  keeps no plot out of the chain. It keeps a pledge as it is or withdraws it, and makes none. Apart
+  from those offers and its stage, it changes nothing.
 - Before it's made, the only offers that are withdrawn in other auctions are past their last day.
 
 That stops at the function that saves a plan. That the routes call it, and that it goes ahead when
 nothing has changed, is only tested. So are the width and the choice of plots that widen the chain.
 
+**Proved of binding pledges, and of reopening**
+- Binding turns all of an auction's pledges into contracts if every plot of its chain is pledged or
+  under a contract that lasts long enough, and otherwise none. It changes nothing else.
+- Reopening is refused for just the auctions that can't be reopened, and then changes nothing.
+  Otherwise it clears that auction's offers, drops just the bids that were declined or lapsed, and
+  sets the stage to `bidding`.
+
+That each signature and plan is followed by binding, and that the route reopens, are only tested.
+
 **Proved of every route**
 - An offer is made only for a mature plot, and before the auction's last day. It's for exactly the
   price that was bid, and stays so.
-- An offer starts out open. Only an open one is signed, declined, lapsed or withdrawn, only a
-  withdrawn one is opened again, and none is removed. A signed contract never changes.
-- Only staff let an offer lapse, and no contract is signed once its last day has begun.
-- An auction's terms never change, nor its plots and bids once it has closed. After that its budget
-  is never cut, and doesn't change while it has a corridor.
+- An offer starts out open. Only an open one is pledged or lapsed, only an open or pledged one is
+  signed, declined or withdrawn, and only a withdrawn one is opened again. A pledge or contract has
+  the amount that was offered. An offer is only removed by a change that leaves its auction taking
+  bids, and a signed contract never changes.
+- Only an all-or-nothing auction has pledges. It only makes a contract in a change that leaves every
+  plot of its chain under a contract that lasts long enough.
+- Only staff let an offer lapse, and no pledge or contract is made once its last day has begun.
+- An auction's terms never change. Nor do its plots and bids while it's closed, except that
+  reopening drops declined and lapsed bids. While it's closed its budget is never cut, and doesn't
+  change while it has a corridor.
+- Only staff reopen an auction, and only an all-or-nothing one that's `over_budget` or `no_chain`,
+  before its last day.
 - Nobody saves a bid in someone else's name.
 - Plans are made, and offers changed, only by requests that go through the queue for turns.
 
 **Proved of prices**
 - Only the planning code, the store's rules and two other functions can open a stored price. One of
-  the two opens it for the grower who named it, and the other opens an open or signed offer for
-  staff. Both give exactly the price that was sealed. Any code can still compare one with a guess.
+  the two opens it for the grower who named it, and the other opens an open, pledged or signed offer
+  for staff. Both give exactly the price that was sealed. Any code can still compare one with a
+  guess.
 - Given a grower's own bids and offers, nobody else's bid or offer, and no budget, chain or
   shortfall, makes a difference to their `GET /my/plots` or `GET /auctions/:id`, or to whether and
   how their bid, withdrawal, signature or decline is refused for what's stored.
@@ -119,7 +176,7 @@ nothing has changed, is only tested. So are the width and the choice of plots th
 That second proof (src/privacy.stet) covers the functions that those handlers call. It leaves out
 the handlers themselves, the checks on every change, `GET /auctions`, and how long a reply takes,
 including a 503. And whether a grower gets an offer does depend on what others asked, as in any
-auction.
+auction. So do whether their pledge binds, and whether staff can reopen the bidding.
 
 **Proved of passwords**
 - Only one function calls the account library to replace a password. It does so only for a member
@@ -130,22 +187,26 @@ That the route passes on the code and password that were sent, that a newer code
 one, and that a code expires after 24 hours, are only tested.
 
 **Checked on every change,** which isn't saved if it breaks one of these
-- Offers are only open while they and the signed contracts form a whole corridor of mature plots.
-  Another auction's contract counts only if it lasts as long as this one needs.
-- An auction's open offers and signed contracts are within its budget.
-- A plot has at most one open offer, over all auctions, and is neither offered nor signed for while
-  another contract for it is running.
-- A bid is from its plot's grower, and only they sign or decline its offer.
+- Offers are only open or pledged while they and the signed contracts form a whole corridor of
+  mature plots. Another auction's contract counts only if it lasts as long as this one needs.
+- An all-or-nothing auction only makes a contract if contracts alone then form such a corridor.
+- An auction's open offers, pledges and signed contracts are within its budget.
+- A plot has at most one open offer or pledge, over all auctions, and isn't offered, pledged or
+  signed for while another contract for it is running.
+- A bid is from its plot's grower, and only they sign or decline its offer. Someone else's request
+  can only make a contract of a pledge.
+- An auction that takes bids has no offers, and only closing ends the bidding.
 - Staff have no plots.
 - Only an admin makes a reset code, and not for an admin.
 
 **Only tested**
 - Widths and widening, against a model that tries every set of plots on small maps. No money goes
   on a plot that widens nothing, and what's left can't widen any narrowest part, or the next.
-- Closings, answers and raised budgets in three auctions that share their land, against that model,
-  before and after their contracts end.
+- Closings, answers, pledges, raised budgets and further rounds in three auctions that share their
+  land, against that model, before and after their contracts end.
 - That no reply of any route tells a grower anything of another's price: before closing, through
-  reroutes, a raised budget and a second auction, and whatever becomes of an offer for it.
+  reroutes, a raised budget, a second round and a second auction, and whatever becomes of an offer
+  for it.
 - That an offer which can no longer be signed keeps its plot from no other auction.
 - That a decline gets through while others sign, and that a request which is refused for its
   idempotency key changes nothing.
@@ -153,6 +214,8 @@ one, and that a code expires after 24 hours, are only tested.
   in.
 - That a reset ends the member's tokens, refuses the passwords that joining does, and puts no code
   in the log or on the disk.
-- Who may use each route, what the replies show, and that a token is dead after logout.
-- Bids, signatures, declines, closings, appointments and resets that race, and crashes and disk
-  faults as plans and resets are saved.
+- Who may use each route, what the replies show, including `secured`, and that a token is dead after
+  logout.
+- That an auction which was saved before `all_or_nothing` loads as an ordinary one.
+- Bids, signatures, declines, closings, reopenings, appointments and resets that race, and crashes
+  and disk faults as plans, pledges that bind, reopenings and resets are saved.
