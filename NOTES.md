@@ -1,7 +1,9 @@
 # Notes
 
 ## Open questions
-None.
+- **What should happen when a grant falls through and less is left than has been signed for?** The
+  ticket lets a budget be cut, but rules 2 and 6 can't both hold below the signed contracts. So such
+  a budget is refused, and staff can cut to exactly that total.
 
 ## Decisions
 - **Widening is offered at closing,** and doesn't wait for the chain to be signed. *Known limit* of
@@ -37,6 +39,9 @@ None.
     unbroken corridor between its forests, even after a crash or requests that race.
 12. No contract is made without its own grower's signature on that offer, at that amount, given
     since the offer was last made.
+13. A new budget and the plan that's made with it are saved together or not at all, even after a
+    crash or requests that race.
+14. A request that's refused changes nothing.
 
 ## Other rules
 - A plot is mature if its `tree_age` is at least the auction's `mature_age`.
@@ -49,7 +54,10 @@ None.
 - Each new plan starts afresh from the signed contracts, so it may withdraw an unsigned offer, and
   a later plan may make it again. A plot that was declined or lapsed gets no more offers in that
   round.
-- While bidding is closed, a budget can't be cut, and can only be set while there's no corridor.
+- After closing, staff may raise or lower the budget at any stage, and the auction plans again as it
+  does after a decline, even if the amount is the same.
+- A budget below the auction's own signed contracts gets 409 `below_contracts`, even from its
+  `uncut_until` day. Open offers and pledges don't count toward that, since a plan can withdraw them.
 - An auction is secured when every plot of its chain is under a contract that lasts long enough,
   there or in another auction.
 - In an all-or-nothing auction, a signature makes a pledge. As soon as a signature or a new plan
@@ -70,8 +78,7 @@ None.
 - Dates go by the machine's clock. If that's set back into a contract that had ended, signing the
   plot's next offer gets 409 until it has ended again. So does a signature that would bind a pledge
   for that plot.
-- The date alone plans nothing again. An auction with no corridor tries again when staff set its
-  budget, even to the same amount.
+- The date alone plans nothing again.
 - An offer can't be made or signed from the start of its `uncut_until` day, in UTC. From then, a
   closing, decline, lapse or new budget makes the auction `expired`, which withdraws its open offers
   and drops its chain and width. So does a plan for another auction that has the plot of one of
