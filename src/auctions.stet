@@ -4,6 +4,7 @@ import json { Json }
 import time
 import server/http { Created, Reply, Request, Response, SignedIn, Staff }
 import server/verbs { Verbs }
+import ./access
 import ./paging { Wanted }
 import ./replanning
 import ./state { Auction, database, Money, Name, State, Terms, Years }
@@ -82,7 +83,7 @@ fn create(staff: Staff<Text>, request: Request, new: NewAuction) -> Response {
 
 data NewBudget is Json { budget: Money }
 
-// After closing, this is how staff try again for a corridor that couldn't be had.
+// After closing, the auction plans again with the new budget.
 fn set_budget(staff: Staff<Text>, request: Request, id: Str, new: NewBudget) -> Response {
   if database.state().is_bidding(id) {
     return database.write(request, staff, (state, _) => {
@@ -92,16 +93,22 @@ fn set_budget(staff: Staff<Text>, request: Request, id: Str, new: NewBudget) -> 
     })
   }
 
-  replanning.write(request, staff, id, state => {
-    Auction { stage, budget, .. } = state.auction(id)
-    if stage is :awarded(_, _) {
-      fail error.conflict("the corridor has been awarded", code: "awarded")
-    }
+  replanning.write(request, staff, id, state => change_budget(edit state, staff, id, new.budget))
+}
 
-    if stage is not :bidding and new.budget < budget {
-      fail error.conflict("a budget can't be cut after closing", code: "closed")
-    }
-
-    _ = state.auctions.update(id, auction => auction.budget = new.budget)
+// A plan can withdraw offers and pledges to fit a budget, but it can't take back a contract.
+fn change_budget(edit state: State, staff: Staff<Text>, id: Str, budget: Money) {
+  auction = state.auction(id)
+  offers = state.offers.all().under(id).values()
+  spent = offers.sum(offer => if offer.status is :signed {
+    Int(access.winning_price(staff, offer) else panic("staff see a contract's price"))
+  } else {
+    0
   })
+
+  if budget < spent {
+    fail error.conflict("the signed contracts cost more than that", code: "below_contracts")
+  }
+
+  state.auctions.put(id, Auction { ..auction, budget })
 }

@@ -20,11 +20,10 @@ test "a larger budget finishes a corridor that a decline had broken" with scenar
     (auction, ani, _) = valley(500)
     expect auction.set_budget(60).status() == 204
     _ = auction.close()
-    expect auction.set_budget(99).text_at("error") == "awarded"
 
     _ = auction.settle(ani, "a", "sign")
     _ = auction.settle(ani, "b", "decline")
-    expect auction.set_budget(59).text_at("error") == "closed"
+    expect auction.set_budget(59).status() == 204 and auction.corridor().int_at("shortfall") == 14
     expect auction.set_budget(72).status() == 204 and auction.corridor().int_at("shortfall") == 1
     expect auction.set_budget(73).status() == 204
     expect auction.offers() == "a:signed b:declined c:withdrawn d:open e:open f:open"

@@ -109,11 +109,10 @@ test "a budget that races a reopening doesn't close the new round" with scenario
       if task == 0 { auction.reopen().status() } else { auction.set_budget(budget).status() }
     }))
 
-    // If the budget comes first, a cut is refused, and a rise finds a corridor.
+    // If the budget comes first, a cut leaves no corridor, and a rise finds a corridor.
     outcome = (statuses, auction.standing(), auction.corridor().int_at("budget"))
     expect outcome == ([204, 204], "bidding 0", budget)
-      or outcome
-        == if budget == 30 { ([204, 409], "bidding 0", 40) } else { ([409, 204], "awarded 63", 70) }
+      or (budget == 70 and outcome == ([409, 204], "awarded 63", 70))
   })
 }
 

@@ -257,18 +257,14 @@ pub State is saved_state.Stored {
 
     tx.guard_rule("only closing ends the bidding", closed_first)
 
-    budget_stands = auctions.all_changes(before.auctions, (_, earlier, later) => {
-      if earlier is some(was) and later is some(auction) {
-        was.allows_budget(auction.budget)
-      } else {
-        true
-      }
+    budget_stands = auctions.all_changes(before.auctions, (id, earlier, later) => {
+      earlier is none
+        or before.is_bidding(id)
+        or earlier?.budget == later?.budget
+        or tx.role >= staff_role
     })
 
-    kept_budget_stands = tx.keeps_rule(
-      "after closing, a budget only grows, and only for want of a corridor",
-      budget_stands,
-    )
+    kept_budget_stands = tx.keeps_rule("after closing, only staff change a budget", budget_stands)
     proved require kept_budget_stands
 
     growers_arent_staff =
@@ -414,14 +410,6 @@ pub State is saved_state.Stored {
         }
       }
     }
-  }
-}
-
-fn Auction.allows_budget(self, budget: Money) -> Bool {
-  match @stage {
-    :bidding => true
-    :awarded(_, _) => budget == @budget
-    :closing | :over_budget(_) | :no_chain | :expired => budget >= @budget
   }
 }
 

@@ -251,16 +251,28 @@ test "offers and contracts are within the budget" {
     expect is_allowed(before, state => set_offer(edit state, "c", :open)) == (budget == 30)
   }
 
-  expect not is_allowed(awarded(), state => set_budget(edit state, 29))
+  expect is_allowed(awarded(), role: staff_role, state => set_budget(edit state, 30))
+  expect not is_allowed(awarded(), role: staff_role, state => set_budget(edit state, 29))
 }
 
-test "after closing, a budget only grows, and only for want of a corridor" {
+test "a budget covers the signed contracts, even when there's no corridor" {
   var before = bidding()
-  set_stage(edit before, each(Stage.closing, Stage.over_budget(5), Stage.no_chain))
-  expect is_allowed(before, state => set_budget(edit state, 101))
-  expect not is_allowed(before, state => set_budget(edit state, 99))
+  set_stage(edit before, each(Stage.over_budget(5), Stage.no_chain, Stage.expired))
+  set_offer(edit before, "a", :signed)
+  expect is_allowed(before, role: staff_role, state => set_budget(edit state, 10))
+  expect not is_allowed(before, role: staff_role, state => set_budget(edit state, 9))
+}
+
+test "after closing, only staff change a budget" {
+  var before = awarded()
+  if each(false, true) {
+    before = bidding()
+    set_stage(edit before, each(Stage.closing, Stage.over_budget(5), Stage.no_chain, Stage.expired))
+  }
+
   for budget in [Money(99), 101] {
-    expect not is_allowed(awarded(), state => set_budget(edit state, budget))
+    expect is_allowed(before, role: staff_role, state => set_budget(edit state, budget))
+    expect not is_allowed(before, state => set_budget(edit state, budget))
   }
 }
 

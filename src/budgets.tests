@@ -1,0 +1,158 @@
+// What a new budget does after closing.
+import server/scenarios { anonymous, power_loss, start, TestClient }
+import ./scenes { closed_valley, is_refusal, set_clock, TestAuction, valley, with_server }
+
+const one_lane = "a:open b:open c:open"
+const two_lanes = "a:open b:open c:open d:open e:open f:open"
+
+// The valley as an ordinary auction that has just closed.
+fn ordinary_valley(
+  budget: Int,
+  uncut_until: Str = "2040-01-01",
+) -> (TestAuction, TestClient, TestClient) {
+  (auction, ani, budi) = valley(budget, uncut_until)
+  expect auction.close().status() == 204
+  (auction, ani, budi)
+}
+
+test "more money widens an awarded corridor" with scenarios {
+  with_server(() => {
+    auction = ordinary_valley(40).0
+    expect auction.offers() == one_lane and auction.set_budget(96).status() == 204
+    power_loss()
+    start([])
+    expect auction.offers() == two_lanes and auction.standing() == "awarded 96"
+    expect auction.corridor().int_at("budget") == 96 and auction.corridor().int_at("width") == 2
+  })
+}
+
+test "less money narrows a corridor, and a later budget brings the offers back" with scenarios {
+  with_server(() => {
+    (auction, _, budi) = ordinary_valley(96)
+    expect auction.offers() == two_lanes and auction.set_budget(40).status() == 204
+    expect auction.offers() == "{one_lane} d:withdrawn e:withdrawn f:withdrawn"
+    expect auction.standing() == "awarded 33" and auction.corridor().int_at("width") == 1
+    expect is_refusal(auction.settle(budi, "d", "sign"), 409, "not_open")
+
+    expect auction.set_budget(96).status() == 204
+    for at in 0..3 {
+      offer = budi.get("/my/plots").json_at("plots.{at}.offer")
+      expect offer == "\{\"status\":\"open\",\"amount\":{20 + at}}"
+    }
+  })
+}
+
+test "a budget that's too small for any chain withdraws every offer" with scenarios {
+  with_server(() => {
+    auction = ordinary_valley(40).0
+    for (budget, shortfall) in [(30, 3), (25, 8), (0, 33)] {
+      expect auction.set_budget(budget).status() == 204 and auction.standing() == "over_budget 0"
+      expect auction.corridor().int_at("shortfall") == shortfall
+      expect auction.offers() == "a:withdrawn b:withdrawn c:withdrawn"
+    }
+
+    expect auction.set_budget(33).status() == 204
+    expect auction.standing() == "awarded 33" and auction.offers() == one_lane
+  })
+}
+
+test "no budget brings back a plot that was declined or lapsed" with scenarios {
+  with_server(() => {
+    (auction, ani, _) = ordinary_valley(40)
+    (client, verb, status) = each((ani, "decline", "declined"), (auction.fund, "lapse", "lapsed"))
+    expect auction.settle(client, "b", verb).status() == 204
+    expect auction.standing() == "over_budget 0" and auction.corridor().int_at("shortfall") == 23
+    for budget in [63, 200] {
+      expect auction.set_budget(budget).status() == 204 and auction.standing() == "awarded 63"
+      expect auction.offers() == "a:withdrawn b:{status} c:withdrawn d:open e:open f:open"
+    }
+  })
+}
+
+test "a new budget keeps the pledges that its plan uses, and a secured corridor stays so"
+    with scenarios {
+  with_server(() => {
+    (auction, ani, budi) = closed_valley(96)
+    auction.sign(ani, ["a", "b"])
+    auction.sign(budi, ["d"])
+    expect auction.set_budget(40).status() == 204
+    expect auction.offers() == "a:pledged b:pledged c:open d:withdrawn e:withdrawn f:withdrawn"
+
+    auction.sign(ani, ["c"])
+    expect auction.offers() == "a:signed b:signed c:signed d:withdrawn e:withdrawn f:withdrawn"
+    expect auction.set_budget(96).status() == 204 and auction.is_secured()
+    expect auction.offers() == "a:signed b:signed c:signed d:open e:open f:open"
+    auction.sign(budi, ["d"])
+    expect auction.offers() == "a:signed b:signed c:signed d:signed e:open f:open"
+  })
+}
+
+test "only staff set a budget, and not below zero" with scenarios {
+  with_server(() => {
+    (auction, ani, _) = ordinary_valley(40)
+    expect anonymous().put("{auction.path}/budget", `{"budget":96}`).status() == 401
+    expect ani.put("{auction.path}/budget", `{"budget":96}`).status() == 403
+    expect auction.set_budget(-1).status() == 400
+    expect auction.fund.put("/auctions/unknown/budget", `{"budget":96}`).status() == 404
+    expect auction.corridor().int_at("budget") == 40 and auction.offers() == one_lane
+  })
+}
+
+test "from the last day, a new budget ends an awarded auction" with scenarios {
+  with_server(() => {
+    auction = ordinary_valley(40, "2027-03-02").0  // Today is 1 March.
+    set_clock("2027-03-02T00:00:00Z")
+    expect auction.set_budget(96).status() == 204 and auction.standing() == "expired 0"
+    expect auction.offers() == "a:withdrawn b:withdrawn c:withdrawn"
+    expect auction.corridor().int_at("budget") == 96
+  })
+}
+
+test "a budget can be cut to the signed contracts, but not below them" with scenarios {
+  with_server(() => {
+    (auction, ani, _) = ordinary_valley(40, "2027-03-02")
+    auction.sign(ani, ["a", "b"])
+    is_late = each(false, true)
+    if is_late { set_clock("2027-03-02T00:00:00Z") }
+
+    // The first try finds the auction awarded, and the second finds it without a corridor.
+    for _ in 0..2 {
+      before = auction.corridor().body
+      expect is_refusal(auction.set_budget(20), 409, "below_contracts")
+      expect auction.corridor().body == before
+
+      expect auction.set_budget(21).status() == 204
+      expect auction.offers() == "a:signed b:signed c:withdrawn"
+      expect auction.standing() == if is_late { "expired 21" } else { "over_budget 21" }
+    }
+  })
+}
+
+test "a cut may withdraw every pledge, but can't undo a secured corridor" with scenarios {
+  with_server(() => {
+    (auction, ani, _) = closed_valley(40)
+    auction.sign(ani, ["a", "b"])
+    expect auction.set_budget(0).status() == 204 and auction.standing() == "over_budget 0"
+    expect auction.set_budget(40).status() == 204 and auction.offers() == one_lane
+
+    auction.sign(ani, ["a", "b", "c"])
+    expect is_refusal(auction.set_budget(32), 409, "below_contracts")
+    expect auction.set_budget(33).status() == 204 and auction.is_secured()
+  })
+}
+
+test "the same budget plans again, and finds a plot that another auction's cut has freed"
+    with scenarios {
+  with_server(() => {
+    (auction, ani, _) = valley(70)
+    rival = scenes.open_auction(50)
+    rival.enter("b", "ani", [], ["first", "second"])
+    _ = rival.bid(ani, "b", 5)
+    for closing in [rival, auction] { expect closing.close().status() == 204 }
+    expect auction.offers() == "d:open e:open f:open"
+
+    expect rival.set_budget(4).status() == 204 and auction.set_budget(70).status() == 204
+    expect auction.offers() == "{one_lane} d:withdrawn e:withdrawn f:withdrawn"
+    expect rival.set_budget(50).status() == 204 and rival.standing() == "no_chain 0"
+  })
+}
