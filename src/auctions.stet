@@ -8,7 +8,7 @@ import ./access
 import ./paging { Wanted }
 import ./replanning
 import ./state { Auction, database, Money, Name, State, Terms, Years }
-import ./turns
+import ./turns { not_yet }
 
 pub fn add_routes(edit router: http.Router<Text>) {
   router.read("GET /auctions", list)
@@ -85,15 +85,21 @@ data NewBudget is Json { budget: Money }
 
 // After closing, the auction plans again with the new budget.
 fn set_budget(staff: Staff<Text>, request: Request, id: Str, new: NewBudget) -> Response {
-  if database.state().is_bidding(id) {
-    return database.write(request, staff, (state, _) => {
-      state.check_bidding(id)
-      _ = state.auctions.update(id, auction => auction.budget = new.budget)
-      http.empty(204)
-    })
-  }
+  // During bidding there's no plan to make, and so no turn to wait for.
+  response = database.write(request, staff, (state, tx) => {
+    if not state.is_bidding(id) {
+      tx.rollback()
+      return http.empty(not_yet)
+    }
 
-  replanning.write(request, staff, id, state => change_budget(edit state, staff, id, new.budget))
+    change_budget(edit state, staff, id, new.budget)
+    http.empty(204)
+  })
+
+  if response.status != not_yet { return response }
+  turns.hold_auction(id, () => {
+    replanning.write(request, staff, id, state => change_budget(edit state, staff, id, new.budget))
+  })
 }
 
 // A plan can withdraw offers and pledges to fit a budget, but it can't take back a contract.

@@ -1,4 +1,5 @@
 // What a new budget does after closing.
+import tasks
 import server/scenarios { anonymous, power_loss, start, TestClient }
 import ./scenes { closed_valley, is_refusal, set_clock, TestAuction, valley, with_server }
 
@@ -154,5 +155,17 @@ test "the same budget plans again, and finds a plot that another auction's cut h
     expect rival.set_budget(4).status() == 204 and auction.set_budget(70).status() == 204
     expect auction.offers() == "{one_lane} d:withdrawn e:withdrawn f:withdrawn"
     expect rival.set_budget(50).status() == 204 and rival.standing() == "no_chain 0"
+  })
+}
+
+test "a budget that races the closing is planned with, and neither is refused" with scenarios {
+  with_server(() => {
+    auction = valley(96).0
+    statuses = simulate(only: [], () => tasks.map_index(2, task => {
+      if task == 0 { auction.close().status() } else { auction.set_budget(40).status() }
+    }))
+
+    expect statuses == [204, 204]
+    expect auction.standing() == "awarded 33" and auction.corridor().int_at("budget") == 40
   })
 }

@@ -20,12 +20,14 @@ fn close(staff: Staff<Text>, request: Request, id: Str) -> Response {
   // `database.change` doesn't look at the request's idempotency key.
   earlier = turns.rehearse(request, staff, (state, _) => stop_bidding(edit state, id))
   if earlier is some(response) { return response }
-  database.change(staff, (state, _) => stop_bidding(edit state, id))
 
-  replanning.write(request, staff, id, state => {
-    if state.auction(id).stage is not :closing {
-      fail error.conflict("bidding has closed", code: "closed")
-    }
+  turns.hold_auction(id, () => {
+    database.change(staff, (state, _) => stop_bidding(edit state, id))
+    replanning.write(request, staff, id, state => {
+      if state.auction(id).stage is not :closing {
+        fail error.conflict("bidding has closed", code: "closed")
+      }
+    })
   })
 }
 

@@ -79,6 +79,14 @@ test "a bid that races the closing is either honored or refused" with scenarios 
   })
 }
 
+test "of two closings at once, just one succeeds" with scenarios {
+  with_server(() => {
+    auction = valley(60).0
+    statuses = simulate(only: [], () => tasks.map_index(2, _ => auction.close().status()))
+    expect statuses.sorted() == [204, 409] and auction.offers() == "a:open b:open c:open"
+  })
+}
+
 test "whatever fails during closing, sending it again finishes the job" with scenarios {
   with_server(() => {
     auction = valley(60).0

@@ -24,7 +24,17 @@ pub fn run(
   save: fn() -> Response fails error.Error,
 ) -> Response {
   if rehearse(request, caller, change) is some(response) { return response }
-  slots.run_when_free("offers", () => 1, longest_wait, save)
+  one_at_a_time("offers", save)
+}
+
+// A closing stops the bidding before it has its turn. If a new budget then made the first plan, the
+// closing would be refused though it had changed something. So both hold the auction first.
+pub fn hold_auction(id: Str, act: fn() -> Response fails error.Error) -> Response {
+  one_at_a_time("auction {id}", act)
+}
+
+fn one_at_a_time(queue: Str, act: fn() -> Response fails error.Error) -> Response {
+  slots.run_when_free(queue, () => 1, longest_wait, act)
     else fail error.new(503, "a request didn't get its turn in time", code: "busy")
 }
 
