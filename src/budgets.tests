@@ -169,3 +169,72 @@ test "a budget that races the closing is planned with, and neither is refused" w
     expect auction.standing() == "awarded 33" and auction.corridor().int_at("budget") == 40
   })
 }
+
+// The budget, the stage, what's committed and the offers, as in "40 awarded 10 a:open".
+fn summary(auction: TestAuction) -> Text {
+  "{auction.corridor().int_at("budget")} {auction.standing()} {auction.offers()}"
+}
+
+test "of two budgets at once, the one that's kept has its own plan" with scenarios {
+  with_server(() => {
+    auction = ordinary_valley(40).0
+    statuses =
+      simulate(only: [], () => tasks.map_index(2, at => auction.set_budget([30, 96][at]).status()))
+    expect statuses == [204, 204]
+    expect summary(auction) == "96 awarded 96 {two_lanes}"
+      or summary(auction) == "30 over_budget 0 {two_lanes.replace("open", "withdrawn")}"
+  })
+}
+
+test "if a cut races a signature that it can't cover, one of them is refused" with scenarios {
+  with_server(() => {
+    all_or_nothing = each(false, true)
+    (auction, ani, _) = valley(40, all_or_nothing: all_or_nothing)
+    _ = auction.close()
+    auction.sign(ani, ["a", "b"])
+    statuses = simulate(only: [], () => tasks.map_index(2, task => {
+      if task == 0 { auction.settle(ani, "c", "sign") } else { auction.set_budget(32) }
+    })).map(reply => reply.status())
+
+    after_cut = if all_or_nothing {
+      "32 over_budget 0 a:withdrawn b:withdrawn c:withdrawn"
+    } else {
+      "32 over_budget 21 a:signed b:signed c:withdrawn"
+    }
+
+    outcome = (statuses, summary(auction))
+    expect outcome == ([204, 409], "40 awarded 33 a:signed b:signed c:signed")
+      or outcome == ([409, 204], after_cut)
+  })
+}
+
+test "whatever fails, a new budget and its plan are saved together" with scenarios {
+  with_server(() => {
+    auction = ordinary_valley(83).0
+    (budget, planned) = each(
+      (96, "96 awarded 96 {two_lanes}"),
+      (40, "40 awarded 33 {one_lane} d:withdrawn e:withdrawn"),
+    )
+
+    before = summary(auction)
+    retrying = TestAuction { ..auction, fund: auction.fund.with_header("idempotency-key", "gift") }
+    reply = simulate(() => retrying.set_budget(budget))
+    expect summary(auction) == planned
+      or (summary(auction) == before and reply.end is not :status(204))
+    expect retrying.set_budget(budget).status() == 204 and summary(auction) == planned
+  })
+}
+
+test "a repeat of an earlier request doesn't undo a later budget" with scenarios {
+  with_server(() => {
+    auction = valley(40).0
+    is_during_bidding = each(true, false)
+    if not is_during_bidding { _ = auction.close() }
+    retrying = TestAuction { ..auction, fund: auction.fund.with_header("idempotency-key", "cut") }
+    expect retrying.set_budget(30).status() == 204
+    if is_during_bidding { _ = auction.close() }
+
+    expect auction.set_budget(96).status() == 204 and retrying.set_budget(30).status() == 204
+    expect summary(auction) == "96 awarded 96 {two_lanes}"
+  })
+}
