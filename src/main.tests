@@ -188,6 +188,26 @@ test "a price stays secret once it's been offered, whatever becomes of the offer
   })
 }
 
+// Budi's price for e is offered only while the budget is high.
+test "a price stays secret as the budget goes up and down" with scenarios {
+  set_time_limit(5m)
+  two_worlds.run(with_server, worlds => {
+    (auction, ani, budi) = valley(40)
+    _ = worlds.secretly_either(
+      owner: budi,
+      outsiders: [ani, anonymous()],
+      () => auction.bid(budi, "e", 21),
+      () => auction.bid(budi, "e", 29),
+    )
+
+    _ = auction.close()
+    for (budget, status) in [(200, "open"), (40, "withdrawn")] {
+      expect auction.set_budget(budget).status() == 204 and auction.offers().contains("e:{status}")
+      pry(auction, "e", [ani])
+    }
+  })
+}
+
 // Budi's price for e is pledged, withdrawn, carried into a second round, and then signed for.
 test "a price stays secret as a pledge, and across rounds" with scenarios {
   set_time_limit(5m)

@@ -282,8 +282,8 @@ test "auctions that share their land each get the plan that a plain model does" 
     _ = state.auctions.update(sales[at].id, auction => auction.terms.all_or_nothing = true)
   }
 
-  // No sale has ended in the first 24 steps. The rest are at the very start of 2040 and of 2041.
-  for year in List.filled(24, 2039) + List.filled(8, 2040) + List.filled(8, 2041) {
+  // No sale has ended in the first 30 steps. The rest are at the very start of 2040 and of 2041.
+  for year in List.filled(30, 2039) + List.filled(10, 2040) + List.filled(10, 2041) {
     (before, at, now) = (copy state, rng.below(sales.size), new_year(year))
     if sales[at].until_year <= year { continue }
     var sale = sales[at], author = Text("fund"), plans = true
@@ -292,7 +292,11 @@ test "auctions that share their land each get the plan that a plain model does" 
         .flat_map(code => [signature, signature, :declined, :lapsed].map(status => (code, status)))
       + plots_with(state, sale.id, :pledged).map(code => (code, Status.declined))
 
-    if rng.choice(answers) is some((code, status)) {
+    // Staff may set any budget that covers the contracts, even while there are offers.
+    if rng.below(5) == 0 {
+      sale.budget = model.price_of(sale.land, sale.signed) + rng.below(20)
+      _ = state.auctions.update(sale.id, auction => auction.budget = sale.budget)
+    } else if rng.choice(answers) is some((code, status)) {
       plot = code.to_int() else panic("not a number")
       answer(edit state, sale.id, code, status)
       if status is not :lapsed { author = grower_of(plot) }
