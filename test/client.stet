@@ -54,5 +54,9 @@ pub fn open_auction(fund: web.Client, budget: Int, all_or_nothing: Bool) -> Text
   fund.post("/auctions", :json(terms)).json().at("id").text()
 }
 
+pub fn set_budget(fund: web.Client, id: Str, budget: Int) {
+  put(fund, "/auctions/{id}/budget", json.object().put("budget", budget).finish())
+}
+
 // A plot's id, at the greatest length.
 pub fn code(cell: (Int, Int)) -> Text { "{cell.0}.{cell.1}".pad_start(64, 'p') }

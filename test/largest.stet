@@ -7,7 +7,8 @@ import json
 import tasks
 import web
 import ./client {
-  code, Corridor, Offer, open_auction, plot_count, put, signed_in, start, Survey, top_price,
+  code, Corridor, Offer, open_auction, plot_count, put, set_budget, signed_in, start, Survey,
+  top_price,
 }
 
 fn enter_wedge(fund: web.Client, grower: web.Client, id: Str) {
@@ -98,6 +99,10 @@ fn main() {
   if corridor.chain.has(refused) { panic("the chain wasn't rerouted") }
   if not corridor.offers.has(Offer { plot: kept, status: "signed" }) { panic("a contract is lost") }
   if not 0 <= corridor.budget - corridor.committed < top_price { panic("the budget was missed") }
+
+  set_budget(fund, id, corridor.budget / 2)
+  narrowed = fund.get_json<Corridor>("/auctions/{id}/corridor")
+  if not 0 <= corridor.budget / 2 - narrowed.committed < top_price { panic("the cut was missed") }
 
   plots = fund.get("/auctions/{id}/plots").json()
   if plots.at("plots").items().count() != plot_count { panic("a plot is lost") }

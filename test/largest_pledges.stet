@@ -5,13 +5,14 @@ import exec
 import json
 import tasks
 import ./client {
-  code, Corridor, open_auction, plot_count, put, signed_in, start, Survey, top_price,
+  code, Corridor, open_auction, plot_count, put, set_budget, signed_in, start, Survey, top_price,
 }
 
 fn main() {
   server = start()
   (fund, ani) = (signed_in("/login", "fund"), signed_in("/join", "ani"))
-  id = open_auction(fund, plot_count * top_price, all_or_nothing: true)
+  cost = plot_count * top_price
+  id = open_auction(fund, cost, all_or_nothing: true)
   codes = List.filled_by(plot_count, at => code((-1, at)))
   bid = json.object().put("price", top_price).finish()
   _ = tasks.map_index(plot_count, 16, at => {
@@ -35,7 +36,15 @@ fn main() {
   put(ani, "/auctions/{id}/plots/{last}/bid", bid)
   _ = fund.post("/auctions/{id}/close", :empty)
 
+  // The cut withdraws every offer, and the rise makes them all again.
+  for (budget, committed) in [(cost - 1, 0), (cost, cost)] {
+    set_budget(fund, id, budget)
+    corridor = fund.get("/auctions/{id}/corridor").json()
+    if corridor.at("committed").int() != committed { panic("a new budget got the wrong plan") }
+  }
+
   for plot in codes { _ = ani.post("/auctions/{id}/plots/{plot}/sign", :empty) }
+  set_budget(fund, id, cost)
   offers = fund.get_json<Corridor>("/auctions/{id}/corridor").offers
   if offers.count(offer => offer.status == "signed") != plot_count { panic("a pledge didn't bind") }
   if exec.stop(server, :term, 10s) is not :exited(0) { panic("the server didn't stop cleanly") }
