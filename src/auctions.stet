@@ -5,6 +5,7 @@ import time
 import server/http { Created, Reply, Request, Response, SignedIn, Staff }
 import server/verbs { Verbs }
 import ./access
+import ./award
 import ./paging { Wanted }
 import ./replanning
 import ./state { Auction, database, Money, Name, State, Terms, Years }
@@ -104,6 +105,21 @@ fn set_budget(staff: Staff<Text>, request: Request, id: Str, new: NewBudget) -> 
 
 // A plan can withdraw offers and pledges to fit a budget, but it can't take back a contract.
 fn change_budget(edit state: State, staff: Staff<Text>, id: Str, budget: Money) {
+  claim succeeds
+    == ((old state).auctions.row(id) is some(was)
+      and budget >= was.budget - award.money_left(old state, id))
+
+  claim if fails { identical(state, old state) }
+  claim identical(state, State { ..old state, auctions: state.auctions })
+  claim state.auctions.differs_only_at((old state).auctions, id)
+  claim if succeeds {
+    (old state).auctions.row(id) is some(was)
+      and state.auctions.row(id) == Auction { ..was, budget }
+  }
+
+  // The fund never owes growers more than it has.
+  claim if succeeds { award.money_left(state, id) >= 0 }
+
   auction = state.auction(id)
   offers = state.offers.all().under(id).values()
   spent = offers.sum(offer => if offer.status is :signed {
