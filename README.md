@@ -6,7 +6,8 @@ cheapest unbroken corridor of trees between two forests.
 Staff open an auction and enter its plots, and growers name a price for each of theirs. At closing
 the service offers contracts for the cheapest chain of mature plots, and spends what's left on
 widening it. If a grower declines, it plans again and keeps the contracts that are signed. In
-an all-or-nothing auction, no contract is made until a whole chain has agreed.
+an all-or-nothing auction, no contract is made until a whole chain has agreed. Staff can raise or
+lower the budget while growers answer.
 
 ## Running it
 
@@ -36,6 +37,29 @@ send $fund POST /auctions/$id/close
 send $ani POST $plots/a/sign
 send $fund GET /auctions/$id/corridor
 ```
+
+## Changing the budget
+
+Staff can raise or lower the budget after closing, even if the auction is `awarded`. It then plans
+again, just as it does after a decline, and so it does if they set the same amount. This goes on
+from the example above, where a is signed and b is open:
+
+```sh
+send $fund PUT /auctions/$id/budget '{"budget":20000000}'  # over_budget, and b is withdrawn
+send $fund PUT /auctions/$id/budget '{"budget":10000000}'  # 409 below_contracts
+send $fund PUT /auctions/$id/budget '{"budget":27000000}'  # awarded, and b is open again
+```
+
+- More money may widen the corridor. Less may narrow it, or leave the auction `over_budget`, with
+  its `shortfall`. A later budget can bring withdrawn offers back as `open`, unless another auction
+  has taken their plots. Declined and lapsed plots stay out for that round.
+- **A budget can't go below the auction's signed contracts,** since those are never taken back. That
+  gets 409 `below_contracts`, and changes nothing. In an ordinary auction, a cut that does cover
+  them can still leave the fund paying for part of a corridor.
+- It works alike in an all-or-nothing auction. A pledge stays if the new plan uses its plot.
+  Otherwise it's withdrawn, and needs a new signature if it's offered again.
+- From the `uncut_until` day, a new budget makes the auction `expired`, even if it was `awarded`.
+- During bidding, setting the budget plans nothing.
 
 ## All-or-nothing auctions
 
@@ -92,7 +116,7 @@ Money is in whole rupiah. `…` stands for `/auctions/:id`.
 | | `POST …/close` | Ends the bidding, and makes the offers |
 | | `GET …/corridor` | The stage, the chain, its width, whether it's `secured`, the offers and their total |
 | | `POST …/plots/:plot/lapse` | Treats an unanswered offer as declined |
-| | `PUT …/budget` | Sets `budget`. After closing, it tries again for a corridor |
+| | `PUT …/budget` | Raises or lowers `budget`. After closing, it plans again |
 | | `POST …/reopen` | Takes bids again in an all-or-nothing auction that has no corridor |
 | Admin | `PUT` or `DELETE /staff/:name` | Appoints or dismisses a member of staff |
 | | `POST /members/:name/reset` | Returns a `code` for a member who has forgotten their password |
@@ -146,6 +170,12 @@ nothing has changed, is only tested. So are the width and the choice of plots th
 
 That each signature and plan is followed by binding, and that the route reopens, are only tested.
 
+**Proved of setting a budget**
+- The function that sets it refuses just an unknown auction, or an amount below that auction's
+  signed contracts, and then changes nothing. Otherwise it changes only that budget.
+
+That the route calls it, and saves a new plan in the same change, are only tested.
+
 **Proved of every route**
 - An offer is made only for a mature plot, and before the auction's last day. It's for exactly the
   price that was bid, and stays so.
@@ -157,8 +187,7 @@ That each signature and plan is followed by binding, and that the route reopens,
   plot of its chain under a contract that lasts long enough.
 - Only staff let an offer lapse, and no pledge or contract is made once its last day has begun.
 - An auction's terms never change. Nor do its plots and bids while it's closed, except that
-  reopening drops declined and lapsed bids. While it's closed its budget is never cut, and doesn't
-  change while it has a corridor.
+  reopening drops declined and lapsed bids. While it's closed, only staff change its budget.
 - Only staff reopen an auction, and only an all-or-nothing one that's `over_budget` or `no_chain`,
   before its last day.
 - Nobody saves a bid in someone else's name.
@@ -202,11 +231,11 @@ one, and that a code expires after 24 hours, are only tested.
 **Only tested**
 - Widths and widening, against a model that tries every set of plots on small maps. No money goes
   on a plot that widens nothing, and what's left can't widen any narrowest part, or the next.
-- Closings, answers, pledges, raised budgets and further rounds in three auctions that share their
-  land, against that model, before and after their contracts end.
+- Closings, answers, pledges, raised and lowered budgets and further rounds in three auctions that
+  share their land, against that model, before and after their contracts end.
 - That no reply of any route tells a grower anything of another's price: before closing, through
-  reroutes, a raised budget, a second round and a second auction, and whatever becomes of an offer
-  for it.
+  reroutes, a raised or lowered budget, a second round and a second auction, and whatever becomes of
+  an offer for it.
 - That an offer which can no longer be signed keeps its plot from no other auction.
 - That a decline gets through while others sign, and that a request which is refused for its
   idempotency key changes nothing.
@@ -217,5 +246,5 @@ one, and that a code expires after 24 hours, are only tested.
 - Who may use each route, what the replies show, including `secured`, and that a token is dead after
   logout.
 - That an auction which was saved before `all_or_nothing` loads as an ordinary one.
-- Bids, signatures, declines, closings, reopenings, appointments and resets that race, and crashes
-  and disk faults as plans, pledges that bind, reopenings and resets are saved.
+- Bids, signatures, declines, budgets, closings, reopenings, appointments and resets that race, and
+  crashes and disk faults as plans, budgets, pledges that bind, reopenings and resets are saved.
