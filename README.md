@@ -144,29 +144,34 @@ Money is in whole rupiah. `…` stands for `/auctions/:id`.
 ## How the rules are kept
 
 The proofs take the store's and the other libraries' word for what they do, and don't rule out a
-panic. A change that panics isn't saved.
+panic. A change that panics isn't saved. The proofs also start from what's stored. That a plot, a
+price or a budget is stored just as it was sent is only tested.
 
 **Proved of each plan that's saved** (src/award.stet has the exact terms)
 - An awarded chain joins the forests through mature plots on the stored map, and no other chain
-  that the auction could use costs less at the stored prices. Each of its plots is under offer,
-  pledged, or under a contract that lasts long enough.
-- `over_budget` means that the cheapest chain costs exactly `shortfall` more than is left, and
-  `no_chain` that there's none. Either way, no offer stays open or pledged.
+  that the auction could use would cost less. A plot is free if it's already under a contract that
+  lasts long enough, and otherwise costs what was bid. Each of the chain's plots is under offer,
+  pledged, or under such a contract.
+- `over_budget` means that the cheapest chain costs exactly `shortfall` more than the signed
+  contracts leave of the budget, and `no_chain` that there's no chain. Either way, no offer stays
+  open or pledged.
 - Its offers are only for plots that have a bid, haven't been declined or lapsed in this round,
   and have no running contract, open offer or pledge in another auction. A contract that has ended
-  keeps no plot out of the chain. It keeps a pledge as it is or withdraws it, and makes none. Apart
-  from those offers and its stage, it changes nothing.
-- Before it's made, the only offers that are withdrawn in other auctions are past their last day.
+  keeps no plot out of the chain.
+- A plan keeps a pledge as it is or withdraws it, and makes none. It changes nothing but its own
+  auction's offers and stage.
+- To free plots for a plan, another auction's offers are withdrawn only once its last day has begun.
 
-That stops at the function that saves a plan. That the routes call it, and that it goes ahead when
-nothing has changed, is only tested. So are the width and the choice of plots that widen the chain.
+These are proved of the functions that free the plots and save the plan. That the routes call them,
+and that a plan does get saved, is only tested. So are the width and the choice of plots that widen
+the chain.
 
 **Proved of binding pledges, and of reopening**
 - Binding turns all of an auction's pledges into contracts if every plot of its chain is pledged or
   under a contract that lasts long enough, and otherwise none. It changes nothing else.
-- Reopening is refused for just the auctions that can't be reopened, and then changes nothing.
-  Otherwise it clears that auction's offers, drops just the bids that were declined or lapsed, and
-  sets the stage to `bidding`.
+- Reopening goes ahead just when the auction is all-or-nothing, is `over_budget` or `no_chain`, and
+  hasn't reached its last day. It clears that auction's offers, drops just the bids that were
+  declined or lapsed, and sets the stage to `bidding`. Otherwise it changes nothing.
 
 That each signature and plan is followed by binding, and that the route reopens, are only tested.
 
@@ -191,29 +196,34 @@ That the route calls it, and saves a new plan in the same change, are only teste
 - Only staff reopen an auction, and only an all-or-nothing one that's `over_budget` or `no_chain`,
   before its last day.
 - Nobody saves a bid in someone else's name.
-- Plans are made, and offers changed, only by requests that go through the queue for turns.
+- Plans are made, and offers changed, only by requests that ask for a turn. That they then go one at
+  a time is only tested.
 
 **Proved of prices**
 - Only the planning code, the store's rules and two other functions can open a stored price. One of
   the two opens it for the grower who named it, and the other opens an open, pledged or signed offer
   for staff. Both give exactly the price that was sealed. Any code can still compare one with a
   guess.
-- Given a grower's own bids and offers, nobody else's bid or offer, and no budget, chain or
-  shortfall, makes a difference to their `GET /my/plots` or `GET /auctions/:id`, or to whether and
-  how their bid, withdrawal, signature or decline is refused for what's stored.
+- As long as a grower's own bids and offers are the same, so are their replies, whatever others have
+  bid or been offered, and whatever the budget, chain or shortfall. That covers `GET /my/plots`,
+  `GET /auctions/:id`, and whether and how a bid, withdrawal, signature or decline is refused.
 
 That second proof (src/privacy.stet) covers the functions that those handlers call. It leaves out
 the handlers themselves, the checks on every change, `GET /auctions`, and how long a reply takes,
 including a 503. And whether a grower gets an offer does depend on what others asked, as in any
 auction. So do whether their pledge binds, and whether staff can reopen the bidding.
 
+Neither proof keeps a losing price from staff. After closing, they can see most of them by raising
+the budget until those plots get offers.
+
 **Proved of passwords**
 - Only one function calls the account library to replace a password. It does so only for a member
   whose saved code has the hash of the one that it was given, and hasn't expired.
-- Using a code removes it, and nobody else's.
+- The function that uses up a code removes it, and nobody else's.
 
-That the route passes on the code and password that were sent, that a newer code replaces an older
-one, and that a code expires after 24 hours, are only tested.
+That each reset calls that function, so that a code works only once, is only tested. So is that the
+route passes on the code and password that were sent, that a newer code replaces an older one, and
+that a code expires after 24 hours.
 
 **Checked on every change,** which isn't saved if it breaks one of these
 - Offers are only open or pledged while they and the signed contracts form a whole corridor of
