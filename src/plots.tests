@@ -1,5 +1,6 @@
+import tasks
 import server/scenarios
-import ./scenes { open_auction, sign_up, survey_json, with_server }
+import ./scenes { is_refusal, open_auction, set_clock, sign_up, survey_json, valley, with_server }
 
 test "staff enter, correct and remove a plot" with scenarios {
   with_server(() => {
@@ -31,5 +32,53 @@ test "a plot that makes no sense is refused" with scenarios {
     expect fund.put(auction.plot("A"), survey_json("ani", [])).status() == 404
     expect fund.put("/auctions/other/plots/a", survey_json("ani", [])).status() == 404
     expect ani.put(path, survey_json("ani", [])).status() == 403
+  })
+}
+
+test "an id that another auction has for another grower is refused" with scenarios {
+  with_server(() => {
+    ((first, ani, _), _) = (valley(40), sign_up("cici"))
+    _ = first.close()
+    first.sign(ani, ["a", "b", "c"])
+
+    (second, as_cicis) = (open_auction(40, "2039-01-01"), survey_json("cici", []))
+    for plot in ["a", "d"] {
+      expect is_refusal(second.fund.put(second.plot(plot), as_cicis), 409, "id_in_use")
+    }
+
+    expect second.map().int_at("plots.size") == 0
+    second.enter("g", "cici", [])
+    second.enter("a", "ani", [])
+    _ = second.bid(ani, "a", 5)
+
+    before = second.map()
+    expect is_refusal(second.fund.put(second.plot("a"), as_cicis), 409, "id_in_use")
+    expect second.map().body == before.body and before.text_at("plots.0.grower") == "ani"
+  })
+}
+
+test "an id is free for another grower from its auction's last day" with scenarios {
+  with_server(() => {
+    ((first, ani, _), _) = (valley(40, "2027-03-02"), sign_up("cici"))  // Today is 1 March.
+    _ = first.close()
+    first.sign(ani, ["a", "b", "c"])
+
+    second = open_auction(40, "2039-01-01")
+    set_clock("2027-03-01T23:59:59Z")
+    expect is_refusal(second.fund.put(second.plot("a"), survey_json("cici", [])), 409, "id_in_use")
+    set_clock("2027-03-02T00:00:00Z")
+    second.enter("a", "cici", [])
+  })
+}
+
+test "of two auctions that give an id to different growers at once, one is refused" with scenarios {
+  with_server(() => {
+    (auctions, growers) = ([open_auction(40), open_auction(40)], ["ani", "cici"])
+    for name in growers { _ = sign_up(name) }
+    statuses = simulate(only: [], () => tasks.map_index(2, at => {
+      auctions[at].fund.put(auctions[at].plot("a"), survey_json(growers[at], [])).status()
+    }))
+
+    expect statuses.sorted() == [204, 409]
   })
 }
