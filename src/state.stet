@@ -91,10 +91,13 @@ pub fn Plot.is_mature(self, terms: Terms) -> Bool { @tree_age >= terms.mature_ag
 // An auction's id, and a plot's.
 pub type PlotKey = (Text, Text)
 
-pub data PlotIndexes { grower: store.Index<Text> }
+pub data PlotIndexes { grower: store.Index<Text>, code: store.Index<Text> }
 
 pub PlotIndexes is store.Indexes<PlotKey, Plot> {
-  fn add_keys(edit self, _key: PlotKey, plot: Plot) { @grower.add(plot.grower) }
+  fn add_keys(edit self, key: PlotKey, plot: Plot) {
+    @grower.add(plot.grower)
+    @code.add(key.1)
+  }
 }
 
 // A grower declines an offer, staff let an unanswered one lapse, and a new plan withdraws one that
@@ -173,6 +176,24 @@ pub fn State.unknown_neighbors(self, id: Str, plot: Plot) -> List<PlotId> {
   plot.neighbors.filter(code => not @plots.has((id, code)))
 }
 
+// Whether another auction, before its last day, has this plot's id for a different grower.
+pub fn State.is_id_in_use(self, key: PlotKey, grower: Str, now: Moment) -> Bool {
+  claim result == any other: Text {
+    other != key.0
+      and @plots.row((other, key.1)) is some(plot)
+      and plot.grower != grower
+      and @auctions.row(other) is some(auction)
+      and now < auction.terms.uncut_until.start_of_day()
+  }
+
+  @plots.all_with_key(it => it.code, key.1).to_list().any((((other, _), plot)) => {
+    other != key.0
+      and plot.grower != grower
+      and @auctions.get(other) is some(auction)
+      and not auction.terms.have_run_out(now)
+  })
+}
+
 // The terms of each contract that has been signed for this plot, whether or not it has ended.
 pub fn State.contracts_for(self, plot: Str) -> List<Terms> {
   claim every holder: Text {
@@ -227,6 +248,13 @@ pub State is saved_state.Stored {
     bids_fit = bids.all_changes(before.bids, (key, _, _) => after.bid_fits_plot(key))
       and plots.all_changes(before.plots, (key, _, _) => after.bid_fits_plot(key))
     tx.guard_rule("a bid is from its plot's grower", bids_fit)
+
+    ids_agree = plots.all_changes(before.plots, (key, _, later) => {
+      if later is some(plot) { not after.is_id_in_use(key, plot.grower, tx.now) } else { true }
+    })
+
+    kept_ids_agree = tx.keeps_rule("a plot's id has one grower in all running auctions", ids_agree)
+    proved require kept_ids_agree
 
     closing_is_final = plots.all_changes(before.plots, ((id, _), _, _) => before.is_bidding(id))
       and bids.all_changes(before.bids, (key, _, later) => {

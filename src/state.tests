@@ -65,6 +65,22 @@ test "a bid is from its plot's grower" {
   })
 }
 
+test "a plot's id has one grower in all running auctions" {
+  var before = bidding()
+  before.auctions.put("y", Auction { terms, budget: 100 })
+  plot = Plot { grower: each("ani", "budi"), tree_age: 20, neighbors: [], forests: [] }
+  if each(false, true) { before.plots.put(("y", "a"), Plot { ..plot, tree_age: 5 }) }
+
+  midnight = time.parse("2040-01-01T00:00:00Z") else panic("not a time")
+  is_kept = is_allowed(before, now: midnight - 1ms, state => state.plots.put(("y", "a"), plot))
+  expect is_kept == (plot.grower == "ani")
+  expect is_allowed(before, now: midnight, state => state.plots.put(("y", "a"), plot))
+
+  // A clash that's already saved stands in the way of nothing else.
+  expect is_allowed(before, state => state.plots.put(("y", "z"), plot))
+  expect is_allowed(before, state => state.plots.remove(("y", "a")))
+}
+
 fn set_offer(edit state: State, plot: Str, status: Status, amount: Price = 10) {
   state.offers.put(("x", plot), Offer { amount: sealed("ani", amount), status })
 }
