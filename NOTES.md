@@ -1,9 +1,9 @@
 # Notes
 
 ## Open questions
-- **What should happen when a grant falls through and less is left than has been signed for?** The
-  ticket lets a budget be cut, but rules 2 and 6 can't both hold below the signed contracts. So such
-  a budget is refused, and staff can cut to exactly that total.
+- **How should land that changes hands be offered for again?** A closed auction's map can't be
+  corrected, so it keeps each id for its old grower until its last day, even if that plot lost. A
+  new id gets around that, but the service then can't tell if the land is paid for twice.
 
 ## Decisions
 - **Widening is offered at closing,** and doesn't wait for the chain to be signed. *Known limit* of
@@ -42,11 +42,15 @@
 13. A new budget and the plan that's made with it are saved together or not at all, even after a
     crash or requests that race.
 14. A request that's refused changes nothing.
+15. No plot is entered under an id that another auction, before its last day, has for another
+    grower.
 
 ## Other rules
 - A plot is mature if its `tree_age` is at least the auction's `mature_age`.
 - Two plots are neighbors if either lists the other.
 - Closing is refused while a listed neighbor hasn't been entered, or no plot touches a forest.
+- Plots that were saved before rule 15 stay, even if their ids clash. Such a plot can be removed or
+  given to the other auction's grower, but any other correction gets 409 `id_in_use`.
 - A bid is dropped if staff remove its plot or give it to another grower.
 - Spare money first buys whole lanes, and then detours around the narrowest parts, cheapest first.
   It then moves on to the next narrowest parts. That's greedy, so some other choice may be wider.

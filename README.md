@@ -38,6 +38,24 @@ send $ani POST $plots/a/sign
 send $fund GET /auctions/$id/corridor
 ```
 
+## Plot ids
+
+**An id means the same land in every auction,** so a contract for plot a in one counts for plot a in
+all the others. Use the fund's own code for each piece of land, and never use it again for another.
+
+- Entering or correcting a plot gets 409 `id_in_use` if another auction has that id for a different
+  grower, until that auction's `uncut_until` day begins. Plots that are already saved stay.
+- **A clash between one grower's own plots isn't caught.** If two of them get the same id, a
+  contract for one is taken to protect the other, and a corridor can show as `secured` when it isn't.
+
+If land has changed hands, what staff do depends on the auction that has it for the old grower:
+- If that still takes bids, remove the plot there, and then enter it for the new grower in each.
+- If it has closed, and the land is under a contract that lasts long enough, enter the plot for the
+  grower who signed. It's then used for free.
+- Otherwise wait for that auction's `uncut_until` day, or give the land a new id. The service takes
+  that for other land, so first check that the old id has no running contract or pledge, and let
+  any offer for it lapse, then and later. Or the land may be paid for twice.
+
 ## Changing the budget
 
 Staff can raise or lower the budget after closing, even if the auction is `awarded`. It then plans
@@ -196,6 +214,8 @@ That the route calls it, and saves a new plan in the same change, are only teste
 - Only staff reopen an auction, and only an all-or-nothing one that's `over_budget` or `no_chain`,
   before its last day.
 - Nobody saves a bid in someone else's name.
+- No plot is entered or corrected under an id that another auction, before its last day, has for
+  another grower.
 - Plans are made, and offers changed, only by requests that ask for a turn. That they then go one at
   a time is only tested.
 

@@ -121,7 +121,7 @@ test "a losing price stays secret through reroutes, a raised budget and a second
   set_time_limit(5m)
   has_second_auction = each(false, true)
   two_worlds.run(with_server, worlds => {
-    (auction, ani, budi) = valley(70)
+    (auction, ani, budi) = valley(70, "2027-03-02")  // Today is 1 March.
     citra = sign_up("citra")
     auction.enter("g", "citra", ["d", "f"])
     _ = worlds.secretly_either(
@@ -146,8 +146,15 @@ test "a losing price stays secret through reroutes, a raised budget and a second
     pry(auction, "g", [ani, budi])
     if not has_second_auction { return }
 
+    // The first auction ends, and Budi renews d. So the second has that plot for nothing.
+    (renewal, second) = (open_auction(50), open_auction(50))
+    scenes.set_clock("2027-03-02T00:00:00Z")
+    renewal.enter("d", "budi", [], ["first", "second"])
+    _ = renewal.bid(budi, "d", 20)
+    _ = renewal.close()
+    renewal.sign(budi, ["d"])
+
     // The plot has changed hands, and its new grower mustn't learn what the last one asked.
-    second = open_auction(50)
     second.enter("d", "budi", ["g"], ["first"])
     second.enter("g", "ani", [], ["second"])
     pry(second, "g", [budi])

@@ -30,6 +30,11 @@ fn enter(staff: Staff<Text>, request: Request, id: Str, plot: PlotId, survey: Su
     Survey { tree_age, neighbors, forests, .. } = survey
     error.check(not neighbors.has(plot), "a plot can't be its own neighbor")
 
+    // If this is other land, a contract for that plot would be taken to protect it.
+    if state.is_id_in_use((id, plot), grower.id, tx.now) {
+      fail error.conflict("another auction has that id for another grower", code: "id_in_use")
+    }
+
     // A new grower mustn't be held to the last one's price.
     if state.plots.get((id, plot))?.grower != grower.id { state.bids.remove((id, plot)) }
     state.plots.put((id, plot), Plot { grower: grower.id, tree_age, neighbors, forests })
