@@ -1,5 +1,5 @@
 import server/scenarios { Call, day, TestClient, wait }
-import ./scenes { open_auction, TestAuction, valley, with_server }
+import ./scenes { drawn_auction, open_auction, TestAuction, valley, with_server }
 
 const key = "the last request"
 
@@ -68,5 +68,58 @@ test "a request that's refused for its idempotency key changes nothing" with sce
     before = auction.corridor().body
     expect request.send().text_at("error") == "key_reused"
     expect auction.corridor().body == before
+  })
+}
+
+// The cheapest chain, once a and g are signed, crosses from one lane to the other.
+const crossing = ["a:20 b:10 c:20", ". d:5 .", "e:21 f:10 g:20"]
+
+test "a budget that covers the standing offers keeps their width" with scenarios {
+  with_server(() => {
+    (auction, ani) = drawn_auction(crossing, 101)
+    _ = auction.close()
+    expect auction.offers() == "a:open b:open c:open e:open f:open g:open" and auction.width() == 2
+
+    auction.sign(ani, ["a", "g"])
+    for budget in [104, 101] {
+      expect auction.set_budget(budget).status() == 204
+      expect auction.offers() == "a:signed b:open c:open e:open f:open g:signed"
+      expect auction.standing() == "awarded 101" and auction.width() == 2
+      expect auction.corridor().json_at("chain") == `["a","b","c"]`
+    }
+
+    expect auction.set_budget(100).status() == 204
+    expect auction.offers() == "a:signed b:open c:open d:open e:withdrawn f:open g:signed"
+    expect auction.standing() == "awarded 85" and auction.width() == 1
+  })
+}
+
+test "a decline or a lapse keeps the width of the offers that still stand" with scenarios {
+  with_server(() => {
+    (auction, ani) = drawn_auction(crossing, 102)
+    auction.enter("h", "ani", [], ["first", "second"])
+    _ = auction.bid(ani, "h", 1)
+    _ = auction.close()
+    expect auction.standing() == "awarded 102" and auction.width() == 3
+
+    auction.sign(ani, ["a", "g"])
+    (client, verb, status) = each((ani, "decline", "declined"), (auction.fund, "lapse", "lapsed"))
+    expect auction.settle(client, "h", verb).status() == 204
+    expect auction.offers() == "a:signed b:open c:open e:open f:open g:signed h:{status}"
+    expect auction.standing() == "awarded 101" and auction.width() == 2
+  })
+}
+
+test "more money doesn't trade two lanes for a cheaper chain" with scenarios {
+  with_server(() => {
+    rows = ["a:19 b:2 c:1 d:8", "e:17 f:9 g:4 h:12", "i:12 j:6 k:1 l:14"]
+    (auction, ani) = drawn_auction(rows, 64)
+    _ = auction.close()
+    expect auction.offers() == "a:open b:open c:open d:open i:open j:open k:open l:open"
+
+    auction.sign(ani, ["a", "c", "j", "k", "l"])
+    expect auction.set_budget(66).status() == 204
+    expect auction.offers() == "a:signed b:open c:signed d:open i:open j:signed k:signed l:signed"
+    expect auction.standing() == "awarded 63" and auction.width() == 2
   })
 }

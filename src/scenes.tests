@@ -194,6 +194,34 @@ pub fn closed_valley(
   (auction, ani, budi)
 }
 
+// Returns an auction that's ready to close, and Ani, who has all of its plots. A row such as
+// "a:20 . b:10" has each plot's id and price, and a dot for a gap. The leftmost column touches the
+// first forest, and the rightmost the second.
+pub fn drawn_auction(
+  rows: [Str],
+  budget: Int,
+  all_or_nothing: Bool = false,
+) -> (TestAuction, TestClient) {
+  (auction, ani) = (open_auction(budget, all_or_nothing: all_or_nothing), sign_up("ani"))
+  cells = rows.map(row => row.words().map(cell => Text(cell.cut(':').0)))
+  for y, row in rows {
+    for x, cell in row.words().list() {
+      (plot, price) = cell.cut(':')
+      if plot == "." { continue }
+      nearby = cells[y][..x].last_items(1) + cells[..y].last_items(1).map(above => above[x])
+      var forests = List<Text>()
+      if x == 0 { forests.push("first") }
+      if x == cells[y].size - 1 { forests.push("second") }
+      auction.enter(plot, "ani", nearby.filter(other => other != "."), forests)
+      expect auction.bid(ani, plot, price?.to_int() else panic("not a price")).status() == 204
+    }
+  }
+
+  (auction, ani)
+}
+
+pub fn TestAuction.width(self) -> Int { @corridor().int_at("width") }
+
 pub fn is_refusal(reply: Reply, status: Int, reason: Str) -> Bool {
   reply.status() == status and reply.text_at("error") == reason
 }
