@@ -143,6 +143,43 @@ test "however growers answer, each plan is the cheapest that keeps the contracts
   }
 }
 
+// Two rows, with cheaper plots between them by which a chain could cross from one to the other.
+// Returns the land, and what the two rows cost.
+fn random_ladder(edit rng: random.Rng) -> (List<Site>, Int) {
+  var land = grid(["999", if rng.below(2) == 0 { ".3." } else { "939" }, "999"])
+  for edit site in land { site.price += u32(rng.below(site.price)) }
+  (land, (land.first_items(3) + land.last_items(3)).sum(site => Int(site.price)))
+}
+
+test "no plan is narrower than the standing offers that its budget covers" (seed: u64) {
+  var rng = random.new(seed)
+  (land, two_rows) = random_ladder(edit rng)
+  widths = model.widths(land)
+  for _ in 0..10 {
+    var state = State {}
+    add_auction(edit state, "x", land, two_rows + rng.below(3))
+    _ = replan(edit state, "x")
+
+    for _ in 0..3 {
+      for plot in plots_with(state, "x", :open) {
+        status = rng.choice([Status.open, :open, :pledged, :signed]) else panic("there are four")
+        answer(edit state, "x", plot, if rng.below(20) == 0 { :declined } else { status })
+      }
+
+      standing = live_set(state)
+      cost = model.price_of(land, standing)
+      budget = max(cost - 2 + rng.below(9), model.price_of(land, set_with(state, :signed)))
+      _ = state.auctions.update("x", auction => auction.budget = budget)
+      _ = replan(edit state, "x")
+      if cost <= budget { expect widths[live_set(state)] >= widths[standing] }
+    }
+  }
+}
+
+fn live_set(state: State) -> Int {
+  set_with(state, :open) | set_with(state, :pledged) | set_with(state, :signed)
+}
+
 // A plain account of one of several auctions over the same land. Sets of plots are bit masks, and
 // `land` has this auction's prices.
 data Sale {
