@@ -24,7 +24,8 @@
 1. Offers are only open or pledged while they and the signed contracts form an unbroken corridor of
    mature plots between the two forests, which lasts until the auction's `uncut_until`.
 2. An auction's open offers, pledges and signed contracts never cost more than its budget.
-3. The corridor is built on the cheapest chain there is.
+3. The corridor is built on the cheapest chain there is, unless that plan would break rule 16. Its
+   chain is then the cheapest through the plots that it uses.
 4. No grower is offered less than they asked.
 5. No plot is paid for twice for the same time: at any moment it has at most one running contract,
    or offer or pledge that can become one, over all auctions.
@@ -44,6 +45,8 @@
 14. A request that's refused changes nothing.
 15. No plot is entered under an id that another auction, before its last day, has for another
     grower.
+16. A new plan is never narrower than the offers, pledges and contracts that still stand, if the
+    budget covers them.
 
 ## Other rules
 - A plot is mature if its `tree_age` is at least the auction's `mature_age`.
@@ -58,6 +61,10 @@
 - Each new plan starts afresh from the signed contracts, so it may withdraw an unsigned offer, and
   a later plan may make it again. A plot that was declined or lapsed gets no more offers in that
   round.
+- Where that plan would break rule 16, it starts instead from the lanes that the standing offers,
+  pledges and contracts make, and spends the rest as usual. So it may still withdraw an offer that
+  isn't part of those lanes. The budget has to cover every standing offer for this, even one that a
+  decline has left of no use.
 - After closing, staff may raise or lower the budget at any stage, and the auction plans again as it
   does after a decline, even if the amount is the same.
 - A budget below the auction's own signed contracts gets 409 `below_contracts`, even from its

@@ -71,6 +71,10 @@ send $fund PUT /auctions/$id/budget '{"budget":27000000}'  # awarded, and b is o
 - More money may widen the corridor. Less may narrow it, or leave the auction `over_budget`, with
   its `shortfall`. A later budget can bring withdrawn offers back as `open`, unless another auction
   has taken their plots. Declined and lapsed plots stay out for that round.
+- **A new plan is never narrower than the offers, pledges and contracts that still stand,** if the
+  budget covers them. That goes for a decline or a lapse too. Where the cheapest chain would leave
+  too little for that width, the plan keeps their lanes and spends the rest on widening. Its chain
+  is then the cheapest through the plots that it uses.
 - **A budget can't go below the auction's signed contracts,** since those are never taken back. That
   gets 409 `below_contracts`, and changes nothing. In an ordinary auction, a cut that does cover
   them can still leave the fund paying for part of a corridor.
@@ -170,6 +174,9 @@ price or a budget is stored just as it was sent is only tested.
   that the auction could use would cost less. A plot is free if it's already under a contract that
   lasts long enough, and otherwise costs what was bid. Each of the chain's plots is under offer,
   pledged, or under such a contract.
+- The one exception is an auction whose budget covers its standing offers and pledges. It may get a
+  dearer chain, but only in a plan whose `width` is greater than the cheapest chain's plan has.
+  Even then, no chain through the corridor's own plots is cheaper.
 - `over_budget` means that the cheapest chain costs exactly `shortfall` more than the signed
   contracts leave of the budget, and `no_chain` that there's no chain. Either way, no offer stays
   open or pledged.
@@ -181,8 +188,8 @@ price or a budget is stored just as it was sent is only tested.
 - To free plots for a plan, another auction's offers are withdrawn only once its last day has begun.
 
 These are proved of the functions that free the plots and save the plan. That the routes call them,
-and that a plan does get saved, is only tested. So are the width and the choice of plots that widen
-the chain.
+and that a plan does get saved, is only tested. So are the width, that it's no less than the
+standing offers', and the choice of plots that widen the chain.
 
 **Proved of binding pledges, and of reopening**
 - Binding turns all of an auction's pledges into contracts if every plot of its chain is pledged or

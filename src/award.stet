@@ -83,13 +83,22 @@ pub spec fn money_left(state: State, id: Text) -> Int {
   (state.auctions.row(id)?.budget else 0) - spent
 }
 
-// Whether this is the stage that the auction's rows call for.
+// What the auction's open offers and pledges come to.
+pub spec fn pending_total(state: State, id: Text) -> Int {
+  offers = state.offers.all().under(id).values()
+  offers.sum(offer => if offer.status is :open | :pledged { price_in(offer.amount) } else { 0 })
+}
+
+// Whether this is the stage that the auction's rows call for. The cheapest chain can only give way
+// to several lanes, in an auction whose budget covers the offers and pledges that stand.
 pub spec fn is_due(state: State, id: Text, now: Moment, stage: Stage) -> Bool {
   opaque
   money = money_left(state, id)
   match stage {
-    :awarded(chain, _) =>
-      is_cheapest(state, id, now, chain) and total_price(state, id, chain) <= money
+    :awarded(chain, width) => joins_forests(state, id, now, chain)
+      and total_price(state, id, chain) <= money
+      and (is_cheapest(state, id, now, chain)
+        or (width >= 2 and 0 < pending_total(state, id) <= money))
     :over_budget(shortfall) => shortfall > 0 and any chain: List<Text> {
       is_cheapest(state, id, now, chain) and total_price(state, id, chain) == money + shortfall
     }
@@ -103,6 +112,30 @@ pub spec fn is_cheapest(state: State, id: Text, now: Moment, chain: [Text]) -> B
     if joins_forests(state, id, now, other) {
       total_price(state, id, chain) <= total_price(state, id, other)
     }
+  }
+}
+
+// No chain is cheaper among the plots that the corridor uses.
+pub spec fn is_cheapest_inside(
+  before: State,
+  after: State,
+  id: Text,
+  now: Moment,
+  stage: Stage,
+) -> Bool {
+  if stage is :awarded(chain, _) {
+    every other: List<Text> {
+      if joins_forests(before, id, now, other) and uses_all(before, after, id, other) {
+        total_price(before, id, chain) <= total_price(before, id, other)
+      }
+    }
+  }
+}
+
+// Whether the plan leaves each of these plots under contract, under offer or pledged.
+pub spec fn uses_all(before: State, after: State, id: Text, codes: [Text]) -> Bool {
+  every code in codes {
+    is_held(before, id, code) or status_of(after, id, code) is some(:open | :pledged)
   }
 }
 
@@ -143,9 +176,7 @@ pub spec fn leaves_the_rest(before: State, after: State, id: Text) -> Bool {
 // is offered or pledged.
 pub spec fn offers_suit(before: State, after: State, id: Text, stage: Stage) -> Bool {
   if stage is :awarded(chain, _) {
-    every code in chain {
-      is_held(before, id, code) or status_of(after, id, code) is some(:open | :pledged)
-    }
+    uses_all(before, after, id, chain)
   } else {
     every code: Text { status_of(after, id, code) is not some(:open | :pledged) }
   }

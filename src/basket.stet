@@ -1,5 +1,5 @@
 // The plots that a plan has bought so far, and the money that it has left.
-import ./land { cost_of, Site }
+import ./land { cost_of, is_chain, Site }
 
 pub type Basket {
   pub readonly land: List<Site>,
@@ -37,6 +37,21 @@ pub spec fn Basket.grew_from(self, earlier: Basket) -> Bool {
 // What it would cost to add this plot.
 pub fn Basket.price(self, plot: Int) -> u32 {
   if @is_bought[plot] { 0 } else { @land[plot].price }
+}
+
+// The land, with each plot that isn't held cut off so that no chain can use it.
+pub fn Basket.held_land(self) -> List<Site> {
+  claim result.size == @land.size
+  claim every plots: List<Int> { cost_of(result, plots) == cost_of(@land, plots) }
+  claim every plots: List<Int> {
+    is_chain(result, plots) == (is_chain(@land, plots) and every plot in plots { @holds(plot) })
+  }
+
+  List.filled_by(@land.size, plot => if @price(plot) == 0 {
+    @land[plot]
+  } else {
+    Site { ..@land[plot], neighbors: [], touches_first: false, touches_second: false }
+  })
 }
 
 pub fn Basket.can_afford_more(self) -> Bool {

@@ -9,17 +9,20 @@ import ./planner { Plan }
 import ./state { Offer, Plot, PlotId, PlotKey, Price, Stage, State, Terms }
 
 // All that a plan depends on. `codes[i]` is the id of the plot that's `land[i]`, and `money` is
-// what the signed contracts leave of the budget.
-data Market { codes: List<Text>, land: List<Site>, money: Int }
+// what the signed contracts leave of the budget. `standing` has the plots that are under offer or
+// pledged, or none of them unless that money covers them all.
+data Market { codes: List<Text>, land: List<Site>, money: Int, standing: List<Int> }
 
 pub type Decision { market: Market, plan: Plan }
   claim @plan.is_sound(@market.land, @market.money)
+  claim @plan.is_cheapest_inside(@market.land)
   claim @plan.is_cheapest(@market.land, @market.money)
+    or (@market.standing.size > 0 and @plan.width() >= 2)
 
 // This can take seconds, so call it outside a change.
 pub fn decide(state: State, id: Str, now: Moment) -> Decision {
   market = market_of(state, id, now)
-  Decision { plan: planner.plan(market.land, market.money), market }
+  Decision { plan: planner.plan(market.land, market.money, market.standing), market }
 }
 
 // Makes the plan's offers, keeps the pledges that it uses, and withdraws every other pending offer.
@@ -31,6 +34,7 @@ pub fn carry_out(edit state: State, id: Str, now: Moment, decision: Decision) ->
     state.auctions.row(id) is some(auction)
       and award.is_due(old state, id, now, auction.stage)
       and award.offers_suit(old state, state, id, auction.stage)
+      and award.is_cheapest_inside(old state, state, id, now, auction.stage)
   }
 
   claim if succeeds and result {
@@ -55,6 +59,18 @@ pub fn carry_out(edit state: State, id: Str, now: Moment, decision: Decision) ->
 
   prove if stage is :awarded(chain, _) {
     every code in chain { award.is_held(state, id, code) or bought.has(code) }
+  }
+
+  prove every other: List<Text> {
+    if stage is :awarded(chain, _)
+        and award.joins_forests(state, id, now, other)
+        and (every code in other { award.is_held(state, id, code) or bought.has(code) }) {
+      award.total_price(state, id, chain) <= award.total_price(state, id, other)
+    }
+  } by {
+    if stage is :awarded(chain, _) {
+      stays_cheapest_inside(decision, state, id, now, chain, bought, other)
+    }
   }
 
   withdraw_offers(edit state, id, kept_pledges: bought)

@@ -102,6 +102,7 @@ test "however growers answer, each plan is the cheapest that keeps the contracts
   var signed = 0, declined = 0
   loop {
     before = copy state
+    standing = live_set(state)
     stage = replan(edit state, "x")
     var tx = saved_state.fake_tx("ani", Moment.epoch())
     saved_state.run_rules(before, state, edit tx)
@@ -124,7 +125,16 @@ test "however growers answer, each plan is the cheapest that keeps the contracts
       return
     }
 
-    expect totals.min() == model.price_of(land, set_of(chain) | signed)
+    kept_width = if model.price_of(land, standing) <= budget {
+      model.widths(land)[standing]
+    } else {
+      0
+    }
+
+    if kept_width < 2 {
+      expect totals.min() == model.price_of(land, set_of(chain) | signed)
+    }
+
     expect model.can_cross(land, offered | signed)
     expect model.price_of(land, offered | signed) <= budget
 
@@ -143,17 +153,9 @@ test "however growers answer, each plan is the cheapest that keeps the contracts
   }
 }
 
-// Two rows, with cheaper plots between them by which a chain could cross from one to the other.
-// Returns the land, and what the two rows cost.
-fn random_ladder(edit rng: random.Rng) -> (List<Site>, Int) {
-  var land = grid(["999", if rng.below(2) == 0 { ".3." } else { "939" }, "999"])
-  for edit site in land { site.price += u32(rng.below(site.price)) }
-  (land, (land.first_items(3) + land.last_items(3)).sum(site => Int(site.price)))
-}
-
 test "no plan is narrower than the standing offers that its budget covers" (seed: u64) {
   var rng = random.new(seed)
-  (land, two_rows) = random_ladder(edit rng)
+  (land, two_rows) = model.random_ladder(edit rng)
   widths = model.widths(land)
   for _ in 0..10 {
     var state = State {}
@@ -229,17 +231,21 @@ fn Sale.choices(self, sales: [Sale], year: Int) -> (Int, Int) {
   (free & ~@young, ((1 << @land.size) - 1) & ~barred)
 }
 
+// What the cheapest chain costs, if it can only buy from among some plots.
+fn Sale.least_cost(self, free: Int, among: Int) -> Int? {
+  List
+    .filled_by(1 << @land.size, set => set)
+    .filter(set => (set & ~among) == 0 and model.can_cross(@land, set | free))
+    .map(set => model.price_of(@land, set))
+    .min()
+}
+
 // Checks the plan that has just been made for a sale, and returns the plots that are under offer
 // or pledged.
 fn check_plan(state: State, sale: Sale, sales: [Sale], year: Int) -> Int {
   (free, for_sale) = sale.choices(sales, year)
   money = sale.budget - model.price_of(sale.land, sale.signed)
-  least = List
-    .filled_by(1 << sale.land.size, set => set)
-    .filter(set => (set & ~for_sale) == 0 and model.can_cross(sale.land, set | free))
-    .map(set => model.price_of(sale.land, set))
-    .min()
-
+  least = sale.least_cost(free, among: for_sale)
   stage = state.auction(sale.id).stage
   offered = set_of(plots_with(state, sale.id, :open) + plots_with(state, sale.id, :pledged))
   :awarded(chain, width) = stage else {
@@ -250,13 +256,21 @@ fn check_plan(state: State, sale: Sale, sales: [Sale], year: Int) -> Int {
 
   held = offered | free
   expect (set_of(chain) & ~held) == 0 and model.can_cross(sale.land, set_of(chain))
-  expect model.price_of(sale.land, set_of(chain) & ~free) == least
   expect (offered & ~for_sale) == 0 and model.price_of(sale.land, offered) <= money
   expect (offered & ~model.useful_plots(sale.land, held)) == 0
 
   widths = model.widths(sale.land)
   left = money - model.price_of(sale.land, offered)
   expect width == widths[held]
+
+  // The cheapest chain only gives way to keep the width of the offers and pledges that stand.
+  standing = sale.open | sale.pledged
+  is_covered = standing != 0 and model.price_of(sale.land, standing) <= money
+  kept_width = if is_covered { widths[standing | free] } else { 0 }
+  chain_cost = model.price_of(sale.land, set_of(chain) & ~free)
+  expect width >= kept_width and (chain_cost == least or kept_width >= 2)
+  expect chain_cost == sale.least_cost(free, among: offered)
+
   for extra in 0..widths.size {
     if (extra & ~for_sale) != 0 or model.price_of(sale.land, extra) > left { continue }
     expect widths[held | extra] == width

@@ -9,7 +9,9 @@ spec fn Market.translates(self, plots: [Int], codes: [Text]) -> Bool {
 
 spec fn Market.is_stage_for(self, plan: Plan, stage: Stage) -> Bool {
   match plan {
-    :corridor(corridor) => stage is :awarded(chain, _) and @translates(corridor.chain, chain)
+    :corridor(corridor) => stage is :awarded(chain, width)
+      and @translates(corridor.chain, chain)
+      and width == corridor.width
     :too_dear(cost) => stage is :over_budget(shortfall) and shortfall == cost - @money
     :no_chain => stage is :no_chain
   }
@@ -90,6 +92,38 @@ proof fn stays_cheapest(
   }
 }
 
+proof fn stays_cheapest_inside(
+  decision: Decision,
+  state: State,
+  id: Text,
+  now: Moment,
+  chain: [Text],
+  bought: [Text],
+  other: List<Text>,
+) {
+  require decision.market.describes(state, id, now), award.joins_forests(state, id, now, other)
+  require decision.plan is :corridor(corridor)
+    and decision.market.translates(corridor.chain, chain)
+    and decision.market.translates(corridor.bought, bought)
+  require every code in other { award.is_held(state, id, code) or bought.has(code) }
+  claim award.total_price(state, id, chain) <= award.total_price(state, id, other)
+
+  market = decision.market
+  if decision.plan is :corridor(corridor) {
+    plots = other.map(code => {
+      if bought.find(code) is some(at) {
+        corridor.bought.get(at) else 0
+      } else {
+        market.codes.find(code) else 0
+      }
+    })
+
+    chains_agree(market, state, id, now, plots, other)
+    costs_agree(market, state, id, now, plots, other)
+    costs_agree(market, state, id, now, corridor.chain, chain)
+  }
+}
+
 proof fn stage_is_due(decision: Decision, state: State, id: Text, now: Moment, stage: Stage) {
   require decision.market.describes(state, id, now),
     decision.market.is_stage_for(decision.plan, stage)
@@ -98,7 +132,11 @@ proof fn stage_is_due(decision: Decision, state: State, id: Text, now: Moment, s
   market = decision.market
   match decision.plan {
     :corridor(corridor) => if stage is :awarded(chain, _) {
-      stays_cheapest(market, state, id, now, corridor.chain, chain)
+      chains_agree(market, state, id, now, corridor.chain, chain)
+      costs_agree(market, state, id, now, corridor.chain, chain)
+      if is_cheapest_chain(market.land, corridor.chain) {
+        stays_cheapest(market, state, id, now, corridor.chain, chain)
+      }
     }
     :too_dear(cost) => prove every plots: List<Int> {
       if is_cheapest_chain(market.land, plots) and cost_of(market.land, plots) == cost {

@@ -15,7 +15,22 @@ fn market_of(state: State, id: Str, now: Moment) -> Market {
     touches_second: lots[at].plot.forests.has(:second),
   })
 
-  Market { codes: lots.map(lot => lot.code), land, money: money_left(state, id) }
+  (codes, money) = (lots.map(lot => lot.code), money_left(state, id))
+  Market { codes, land, money, standing: standing_plots(state, id, codes, money) }
+}
+
+fn standing_plots(state: State, id: Str, codes: [Text], money: Int) -> List<Int> {
+  claim if result.size > 0 { 0 < award.pending_total(state, id) <= money }
+
+  offers = state.offers.all().under(id).values()
+  total = offers.sum(offer => if offer.is_pending() { Int(unseal(offer.amount)) } else { 0 })
+  var plots = List<Int>()
+  if not 0 < total <= money { return plots }
+  for plot, code in codes {
+    if state.offers.get((id, code)) is some(offer) and offer.is_pending() { plots.push(plot) }
+  }
+
+  plots
 }
 
 // A plot that a corridor may use, and what it would still cost.
@@ -161,6 +176,7 @@ spec fn have_own_codes(lots: [Lot]) -> Bool {
 spec fn Market.describes(self, state: State, id: Text, now: Moment) -> Bool {
   @land.size == @codes.size
     and @money == award.money_left(state, id)
+    and (if @standing.size > 0 { 0 < award.pending_total(state, id) <= @money })
     and (every code: Text {
       if award.is_usable(state, id, now, code) { @codes.has(code) }
     })

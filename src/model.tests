@@ -59,6 +59,14 @@ pub fn random_grid(edit rng: random.Rng) -> List<Site> {
   grid(rows.map(row => row[..]))
 }
 
+// Two rows, with cheaper plots between them by which a chain could cross from one to the other.
+// Returns the land, and what the two rows cost.
+pub fn random_ladder(edit rng: random.Rng) -> (List<Site>, Int) {
+  var land = grid(["999", if rng.below(2) == 0 { ".3." } else { "939" }, "999"])
+  for edit site in land { site.price += u32(rng.below(site.price)) }
+  (land, (land.first_items(3) + land.last_items(3)).sum(site => Int(site.price)))
+}
+
 pub fn has(set: Int, plot: Int) -> Bool { ((set >> plot) & 1) == 1 }
 
 pub fn set_of(plots: [Int]) -> Int {

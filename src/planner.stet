@@ -5,7 +5,7 @@ import ./land { cost_of, is_chain, is_cheapest_chain, Site }
 import ./lanes { Lanes, width }
 
 // `bought` has the chain's plots and those that widen it, apart from any that were already held.
-pub data Corridor { chain: List<Int>, bought: List<Int>, width: Int }
+pub data Corridor { chain: List<Int>, bought: List<Int>, width: Int } where width >= 1
 
 pub type Plan = corridor(Corridor) | too_dear(cost: Int) | no_chain
 
@@ -33,7 +33,47 @@ pub spec fn Plan.is_cheapest(self, land: [Site], money: Int) -> Bool {
   }
 }
 
-pub fn plan(land: [Site], money: Int) -> Plan {
+// No chain through the corridor's own plots is cheaper.
+pub spec fn Plan.is_cheapest_inside(self, land: [Site]) -> Bool {
+  if self is :corridor(Corridor { chain, bought, .. }) {
+    every other: List<Int> {
+      if is_chain(land, other)
+          and every plot in other { land[plot].price == 0 or bought.has(plot) } {
+        cost_of(land, chain) <= cost_of(land, other)
+      }
+    }
+  }
+}
+
+pub spec fn Plan.width(self) -> Int {
+  if self is :corridor(corridor) { corridor.width } else { 0 }
+}
+
+// `standing` has the plots that are under offer or pledged, if the money covers them all.
+pub fn plan(land: [Site], money: Int, standing: [Int] = []) -> Plan {
+  require money >= 0
+  claim result.is_sound(land, money)
+  claim result.is_cheapest_inside(land)
+  claim result.is_cheapest(land, money) or (standing.size > 0 and result.width() >= 2)
+
+  // The cheapest chain only gives way to a wider corridor.
+  claim result == plan_afresh(land, money) or result.width() > plan_afresh(land, money).width()
+
+  fresh = plan_afresh(land, money)
+  :corridor(corridor) = fresh else return fresh
+  if standing.is_empty() { return fresh }
+
+  var offered = Basket(land, money)
+  offered.buy(standing)
+  standing_width = width(offered)
+  if corridor.width >= standing_width { return fresh }
+
+  kept = plan_from_lanes_of(offered)
+  if kept.width < standing_width { panic("a plan is narrower than the offers that stand") }
+  :corridor(kept)
+}
+
+fn plan_afresh(land: [Site], money: Int) -> Plan {
   require money >= 0
   claim result.is_sound(land, money)
   claim result.is_cheapest(land, money)
@@ -47,6 +87,23 @@ pub fn plan(land: [Site], money: Int) -> Plan {
   :corridor(Corridor { chain: chain.plots, bought: basket.bought, width: width(basket) })
 }
 
+// Keeps just the plots that make up the lanes, since a decline may have left others of no use.
+fn plan_from_lanes_of(offered: Basket) -> Corridor {
+  claim Plan.corridor(result).is_sound(offered.land, offered.money)
+  claim Plan.corridor(result).is_cheapest_inside(offered.land)
+
+  var kept = Basket(offered.held_land(), offered.money), lanes = Lanes(kept.land)
+  buy_lanes(edit lanes, edit kept)
+
+  var basket = Basket(offered.land, offered.money)
+  basket.buy(kept.bought)
+  widen(edit basket)
+
+  chain = chains.cheapest(basket.held_land()) else panic("a lane is a chain")
+  if chain.cost > basket.money { panic("the chain's plots have been bought") }
+  Corridor { chain: chain.plots, bought: basket.bought, width: width(basket) }
+}
+
 // Each round widens the narrowest parts as far as the money allows. Whole lanes come first, since
 // only they make the corridor wider from end to end. The pinch points that are left can't be
 // helped, so the next round looks past them to the next narrowest parts.
@@ -55,13 +112,18 @@ fn widen(edit basket: Basket) {
 
   var lanes = Lanes(basket.land)
   while basket.can_afford_more() and not lanes.is_shared_throughout() {
-    while lanes.cheapest_addition(basket) is some(way) {
-      basket.buy(way.plots)
-      lanes.add(way)
-    }
-
+    buy_lanes(edit lanes, edit basket)
     buy_detours(lanes, edit basket)
     for plot in lanes.pinch_points(basket) { lanes.share(plot) }
+  }
+}
+
+fn buy_lanes(edit lanes: Lanes, edit basket: Basket) {
+  claim basket.grew_from(old basket)
+
+  while lanes.cheapest_addition(basket) is some(way) {
+    basket.buy(way.plots)
+    lanes.add(way)
   }
 }
 

@@ -2,8 +2,8 @@ import random
 import ./model { grid }
 
 // Draws the grid with a # for each plot that the plan buys.
-fn bought(rows: [Str], money: Int) -> Text {
-  :corridor(corridor) = plan(grid(rows), money) else return "nothing"
+fn bought(rows: [Str], money: Int, standing: [Int] = []) -> Text {
+  :corridor(corridor) = plan(grid(rows), money, standing) else return "nothing"
   var picture = "", plot = 0
   for cell in rows.join(" ").chars {
     picture.push_char(if cell.is_digit() and corridor.bought.has(plot) { '#' } else { cell })
@@ -81,6 +81,10 @@ test "no money goes on a plot that widens nothing" (seed: u64) {
 
 test "past each narrowest part, what's left can't widen the next narrowest" (seed: u64) {
   (land, corridor, left) = random_corridor(seed) else return
+  expect_no_more_widening(land, corridor, left)
+}
+
+fn expect_no_more_widening(land: [Site], corridor: Corridor, left: Int) {
   held = model.already_held(land) | model.set_of(corridor.bought)
   extras = List
     .filled_by(1 << land.size, set => set)
@@ -99,5 +103,37 @@ test "past each narrowest part, what's left can't widen the next narrowest" (see
       expect extras.all(extra => widths[(held | extra) & others] < widths[held])
       narrower |= 1 << plot
     }
+  }
+}
+
+test "a plan that keeps its width drops a dead end, and spends the rest on widening" {
+  rows = ["01.", "036", ".2.", "730", ".1."]
+  expect bought(rows, 20) == "0#. 0## .#. 7#0 .1."
+  expect bought(rows, 20, standing: [3, 4, 6, 7, 9]) == "0#. 0## .2. ##0 .1."
+}
+
+test "a plan only differs from a fresh one to keep the standing offers' width" (seed: u64) {
+  var rng = random.new(seed)
+  for _ in 0..20 {
+    var land = model.random_ladder(edit rng).0, standing = List<Int>()
+    for plot, edit site in land {
+      if site.price < 9 and rng.below(4) > 0 { continue }
+      if rng.below(3) == 0 { site.price = 0 } else { standing.push(plot) }
+    }
+
+    money = model.price_of(land, model.set_of(standing)) + rng.below(9)
+    :corridor(fresh) = plan(land, money) else continue
+    :corridor(corridor) = plan(land, money, standing) else panic("the money covers a chain")
+    (widths, free) = (model.widths(land), model.already_held(land))
+    standing_width = widths[free | model.set_of(standing)]
+    if fresh.width >= standing_width {
+      expect corridor == fresh
+      continue
+    }
+
+    paid_for = model.set_of(corridor.bought)
+    expect corridor.width == widths[free | paid_for] and corridor.width >= standing_width
+    expect paid_for & model.useful_plots(land, free | paid_for) == paid_for
+    expect_no_more_widening(land, corridor, money - model.price_of(land, paid_for))
   }
 }
