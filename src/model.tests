@@ -49,10 +49,16 @@ pub fn random_land(edit rng: random.Rng) -> List<Site> {
 // detours.
 pub fn random_grid(edit rng: random.Rng) -> List<Site> {
   (height, length) = if rng.below(2) == 0 { (2, 5) } else { (3, 4) }
-  var rows = List.filled(height, Text(""))
-  for edit row in rows {
-    for _ in 0..length {
-      row.add(if rng.below(5) == 0 { "." } else { "{rng.below(4)}" })
+  random_grid_of(List.filled(height, "?".repeat(length)), edit rng)
+}
+
+// In the shape, a # is a plot, a dot is a gap, and a ? is usually a plot.
+pub fn random_grid_of(shape: [Text], edit rng: random.Rng) -> List<Site> {
+  var rows = List.filled(shape.size, Text(""))
+  for y, edit row in rows {
+    for cell in shape[y].bytes {
+      is_gap = cell == '.' or (cell == '?' and rng.below(5) == 0)
+      row.add(if is_gap { "." } else { "{rng.below(4)}" })
     }
   }
 
@@ -144,6 +150,30 @@ test "the model finds no use for a dead end, or for a plot that only skirts a bo
   expect useful_plots(grid([".1.", "111"]), 0b1111) == 0b1110
   expect useful_plots(grid([".11.", "1111"]), 0b111111) == 0b111100
   expect useful_plots(grid(["11.", "111"]), 0b11111) == 0b11111
+}
+
+// For every set, whether animals can cross by it.
+pub fn crossings(land: [Site]) -> List<Bool> {
+  List.filled_by(1 << land.size, set => can_cross(land, set))
+}
+
+// A part of a corridor is a set of its plots whose loss would break it, with none to spare. This is
+// the size of the narrowest part that each plot is in, or none for a plot that's in no part.
+pub fn part_widths(plot_count: Int, crosses: [Bool], held: Int) -> List<Int?> {
+  var found: List<Int?> = List.filled(plot_count, none)
+  for left, is_whole in crosses {
+    if is_whole or (left & ~held) != 0 { continue }
+    part = List.filled_by(plot_count, plot => plot).filter(plot => has(held & ~left, plot))
+    if not part.all(plot => crosses[left | (1 << plot)]) { continue }
+    for plot in part { found[plot] = min(part.size, found[plot] else part.size) }
+  }
+
+  found
+}
+
+test "the model counts a strip in each part that's beside it" {
+  land = grid(["11", "..", "11", ".1"])
+  expect part_widths(5, crossings(land), 0b11111) == [2, 2, 2, 2, none]
 }
 
 pub fn already_held(land: [Site]) -> Int {

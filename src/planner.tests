@@ -137,3 +137,37 @@ test "a plan only differs from a fresh one to keep the standing offers' width" (
     expect_no_more_widening(land, corridor, money - model.price_of(land, paid_for))
   }
 }
+
+test "what's left can't widen the narrowest part that any plot is in" (seed: u64) {
+  var rng = random.new(seed)
+  link = rng.choice(["...", "?..", ".?.", "..?"]) else panic("there are four")
+  land = model.random_grid_of(["###", link, ".??", "###", ".??"], edit rng)
+  money = 10 + rng.below(15)
+  :corridor(corridor) = plan(land, money) else return
+
+  held = model.already_held(land) | model.set_of(corridor.bought)
+  (left, crosses) = (money - model.price_of(land, held), model.crossings(land))
+  widths = model.part_widths(land.size, crosses, held)
+  for extra in 0..crosses.size {
+    if (extra & held) != 0 or model.price_of(land, extra) > left { continue }
+    wider = model.part_widths(land.size, crosses, held | extra)
+    for plot, earlier in widths {
+      if earlier is some(size) and wider[plot] is some(later) { expect later <= size }
+    }
+  }
+}
+
+test "a strip beside a corridor makes no difference to how it's widened" (seed: u64) {
+  var rng = random.new(seed), land = model.random_grid_of(List.filled(4, "?????"), edit rng)
+
+  // No two sets of plots cost the same.
+  var extras = List.filled_by(land.size, plot => 1 << plot)
+  rng.shuffle(edit extras)
+  for plot, edit site in land { site.price = u32((1 << 24) + extras[plot]) }
+  money = rng.below(land.size + 2) << 24
+  :corridor(alone) = plan(land, money) else return
+
+  land.push(Site { price: 0, neighbors: [], touches_first: true, touches_second: true })
+  :corridor(beside) = plan(land, money) else panic("the strip is a chain")
+  expect beside.bought.sorted() == alone.bought.sorted()
+}
