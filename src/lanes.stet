@@ -7,15 +7,20 @@ import graph
 import ./basket { Basket }
 import ./land { Site }
 
-const unlimited = 1 << 40
+// Arcs come in pairs, so `arc ^ 1` is the reverse of `arc`, and the even one leads forward. The
+// plots' own arcs are first, and each has the number of the entry that it leaves.
+type Network { ends: List<Int> = [], is_forward: List<Bool> = [], leaving: List<List<Int>> }
 
-// Arcs come in pairs, so `arc ^ 1` is the reverse of `arc`. The plots' own arcs are first, and each
-// has the number of the entry that it leaves.
-data Arc { to: Int, room: Int }
+// It's cheap to copy. `load` has each forward arc that lanes use, and how many of them do.
+pub type Lanes {
+  pub readonly count: Int = 0,
+  plot_count: Int,
+  network: Frozen<Network>,
+  load: Map<u32, i32> = Map(),
+  is_shared: List<Bool>,
+}
 
-pub type Lanes { plot_count: Int, arcs: List<Arc>, leaving: List<List<Int>> }
-
-// A path that one more lane could take, the plots that it enters, and what those would cost.
+// A path that one more lane could take, the plots that it would have to buy, and what they'd cost.
 pub type Way { pub plots: List<Int>, pub cost: Int, arcs: List<u32> }
 
 fn entry(plot: Int) -> Int { 2 * plot }
@@ -25,23 +30,24 @@ fn Lanes.second_forest(self) -> Int { 2 * @plot_count + 1 }
 
 // It starts with no lanes.
 pub fn Lanes.new(land: [Site]) -> Lanes {
-  leaving = List.filled(2 * land.size + 2, List<Int>())
-  var lanes = Lanes { plot_count: land.size, arcs: [], leaving }
-  for plot in 0..land.size { lanes.join(entry(plot), exit(plot), 1) }
+  (first_forest, second_forest) = (2 * land.size, 2 * land.size + 1)
+  var network = Network { leaving: List.filled(2 * land.size + 2, List<Int>()) }
+  for plot in 0..land.size { network.join(entry(plot), exit(plot)) }
   for plot, site in land {
-    if site.touches_first { lanes.join(lanes.first_forest(), entry(plot), unlimited) }
-    if site.touches_second { lanes.join(exit(plot), lanes.second_forest(), unlimited) }
-    for next in site.neighbors { lanes.join(exit(plot), entry(next), unlimited) }
+    if site.touches_first { network.join(first_forest, entry(plot)) }
+    if site.touches_second { network.join(exit(plot), second_forest) }
+    for next in site.neighbors { network.join(exit(plot), entry(next)) }
   }
 
-  lanes
+  is_shared = List.filled(land.size, false)
+  Lanes { plot_count: land.size, network: Frozen.of(network), is_shared }
 }
 
-fn Lanes.join(edit self, from: Int, to: Int, room: Int) {
-  @leaving[from].push(@arcs.size)
-  @arcs.push(Arc { to, room })
-  @leaving[to].push(@arcs.size)
-  @arcs.push(Arc { to: from, room: 0 })
+fn Network.join(edit self, from: Int, to: Int) {
+  @leaving[from].push(@ends.size)
+  @leaving[to].push(@ends.size + 1)
+  @ends.extend([to, from])
+  @is_forward.extend([true, false])
 }
 
 // The plot that this arc crosses from entry to exit, if any.
@@ -53,19 +59,36 @@ fn Lanes.price(self, basket: Basket, arc: Int) -> u32 {
   if @plot_of(arc) is some(plot) { basket.price(plot) } else { 0 }
 }
 
+// Whether one lane is all that this forward arc has room for.
+fn Lanes.is_narrow(self, arc: Int) -> Bool { @plot_of(arc) is some(plot) and not @is_shared[plot] }
+
+// For each arc, whether one more lane could take it.
+fn Lanes.open_arcs(self) -> List<Bool> {
+  var is_open = copy @network.is_forward
+  for arc, _ in @load {
+    is_open[arc] = not @is_narrow(arc)
+    is_open[arc ^ 1] = true
+  }
+
+  is_open
+}
+
 // Returns none if the basket can't afford any way between these nodes.
 fn Lanes.cheapest_way(self, basket: Basket, from: Int, to: Int) -> Way? {
-  var search = graph.Search.new(@leaving.size)
+  (network, is_open) = (@network.value, @open_arcs())
+  var search = graph.Search.new(network.leaving.size)
   search.start([graph.Step { to: from, cost: 0 }])
   while search.next() is some((node, cost)) and cost <= basket.left {
     if node == to {
-      path = search.paths.path(to) else panic("a node that was reached has a path")
-      return Way { plots: path.edges.filter_map(arc => @plot_of(arc)), cost, arcs: path.edges }
+      arcs = search.paths.path(to)?.edges else panic("a node that was reached has a path")
+      plots = arcs.filter(arc => @price(basket, arc) > 0).filter_map(arc => @plot_of(arc))
+      return Way { plots, cost, arcs }
     }
 
-    for arc in @leaving[node] {
-      if @arcs[arc].room == 0 { continue }
-      _ = search.relax(graph.Step { to: @arcs[arc].to, cost: @price(basket, arc), edge: u32(arc) })
+    for arc in network.leaving[node] {
+      if not is_open[arc] { continue }
+      step = graph.Step { to: network.ends[arc], cost: @price(basket, arc), edge: u32(arc) }
+      _ = search.relax(step)
     }
   }
 
@@ -79,17 +102,20 @@ pub fn Lanes.cheapest_addition(self, basket: Basket) -> Way? {
 
 // Adds the lane that `cheapest_addition` found.
 pub fn Lanes.add(edit self, way: Way) {
+  @count += 1
   for arc in way.arcs {
-    if @arcs[arc].room != unlimited { @arcs[arc].room -= 1 }
-    if @arcs[arc ^ 1].room != unlimited { @arcs[arc ^ 1].room += 1 }
+    forward = arc - arc % 2
+    @load.get_or_insert(forward, 0) += if arc == forward { 1 } else { -1 }
+    if @load.get(forward) == 0 { _ = @load.swap_remove(forward) }
   }
 }
 
 // The plots that the lanes can't do without, which make up the corridor's narrowest parts.
 pub fn Lanes.pinch_points(self, basket: Basket) -> List<Int> {
-  free_moves = graph.Graph.of(@leaving, (moves, arcs) => {
+  (network, is_open) = (@network.value, @open_arcs())
+  free_moves = graph.Graph.of(network.leaving, (moves, arcs) => {
     for arc in arcs {
-      if @arcs[arc].room > 0 and @price(basket, arc) == 0 { moves.add(@arcs[arc].to) }
+      if is_open[arc] and @price(basket, arc) == 0 { moves.add(network.ends[arc]) }
     }
   })
 
@@ -98,7 +124,7 @@ pub fn Lanes.pinch_points(self, basket: Basket) -> List<Int> {
   component = free_moves.strongly_connected_components().labels
   var found = List<Int>()
   for plot in 0..@plot_count {
-    is_full = @arcs[entry(plot)].room == 0
+    is_full = not is_open[entry(plot)]
     if is_full and component[entry(plot)] != component[exit(plot)] { found.push(plot) }
   }
 
@@ -111,26 +137,27 @@ pub fn Lanes.cheapest_detour(self, basket: Basket, plot: Int) -> Way? {
 }
 
 // Lets any number of lanes use this plot, so that it no longer counts as narrow.
-pub fn Lanes.share(edit self, plot: Int) { @arcs[entry(plot)].room = unlimited }
+pub fn Lanes.share(edit self, plot: Int) { @is_shared[plot] = true }
 
 // Whether shared plots lead from forest to forest, so that nothing is left to count as narrow.
 pub fn Lanes.is_shared_throughout(self) -> Bool {
-  shared_moves = graph.Graph.of(@leaving, (moves, arcs) => {
-    for arc in arcs {
-      if @arcs[arc].room == unlimited { moves.add(@arcs[arc].to) }
+  network = @network.value
+  var is_reached = List.filled(network.leaving.size, false), due: List<Int> = [@first_forest()]
+  while due.pop() is some(node) {
+    for arc in network.leaving[node] {
+      next = network.ends[arc]
+      if is_reached[next] or not network.is_forward[arc] or @is_narrow(arc) { continue }
+      is_reached[next] = true
+      due.push(next)
     }
-  })
+  }
 
-  shared_moves.reached([@first_forest()])[@second_forest()]
+  is_reached[@second_forest()]
 }
 
 // The width of the corridor that the basket's plots form with those that were already held.
 pub fn width(basket: Basket) -> Int {
-  var lanes = Lanes(basket.land), count = 0
-  while lanes.cheapest_addition(basket) is some(way) and way.cost == 0 {
-    lanes.add(way)
-    count += 1
-  }
-
-  count
+  var lanes = Lanes(basket.land)
+  while lanes.cheapest_addition(basket) is some(way) and way.cost == 0 { lanes.add(way) }
+  lanes.count
 }
