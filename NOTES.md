@@ -55,9 +55,16 @@
 - Plots that were saved before rule 15 stay, even if their ids clash. Such a plot can be removed or
   given to the other auction's grower, but any other correction gets 409 `id_in_use`.
 - A bid is dropped if staff remove its plot or give it to another grower.
+- A *part* of a corridor is a set of plots whose loss would break it, with none to spare. A strip
+  counts toward each part that's beside it.
 - Spare money first buys whole lanes, and then detours around the narrowest parts, cheapest first.
-  It then moves on to the next narrowest parts. That's greedy, so some other choice may be wider.
-  Money that can widen none of them isn't spent.
+  It then does the same for the next narrowest parts, whatever runs beside them. There, of two
+  detours that cost the same, it takes the one that gets around more plots. That's greedy, so some
+  other choice may be wider.
+- A detour has to take some plot out of all its narrowest parts, so a plot that only links two
+  lanes isn't bought. Money that can buy no lane or detour isn't spent. *Known limit:* it doesn't
+  try every part, since there are exponentially many. Where neighbors cross each other, as on a map
+  that counts plots which meet at a corner, it can miss a part that zigzags between lanes.
 - Each new plan starts afresh from the signed contracts, so it may withdraw an unsigned offer, and
   a later plan may make it again. A plot that was declined or lapsed gets no more offers in that
   round.

@@ -268,6 +268,8 @@ that a code expires after 24 hours.
 **Only tested**
 - Widths and widening, against a model that tries every set of plots on small maps. No money goes
   on a plot that widens nothing, and what's left can't widen any narrowest part, or the next.
+  On grids, it can't widen the narrowest part that any plot is in, and a strip beside a corridor
+  changes nothing about how that's widened. NOTES.md says what can be missed on other maps.
 - Closings, answers, pledges, raised and lowered budgets and further rounds in three auctions that
   share their land, against that model, before and after their contracts end.
 - That no reply of any route tells a grower anything of another's price: before closing, through

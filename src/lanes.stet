@@ -7,9 +7,11 @@ import graph
 import ./basket { Basket }
 import ./land { Site }
 
-// Arcs come in pairs, so `arc ^ 1` is the reverse of `arc`, and the even one leads forward. The
+// Arcs come in pairs, so `id ^ 1` is the reverse of `id`, and the even one leads forward. The
 // plots' own arcs are first, and each has the number of the entry that it leaves.
-type Network { ends: List<Int> = [], is_forward: List<Bool> = [], leaving: List<List<Int>> }
+data Arc { id: u32, to: u32 }
+
+type Network { leaving: List<List<Arc>>, is_forward: List<Bool> = [] }
 
 // It's cheap to copy. `load` has each forward arc that lanes use, and how many of them do.
 pub type Lanes {
@@ -31,7 +33,7 @@ fn Lanes.second_forest(self) -> Int { 2 * @plot_count + 1 }
 // It starts with no lanes.
 pub fn Lanes.new(land: [Site]) -> Lanes {
   (first_forest, second_forest) = (2 * land.size, 2 * land.size + 1)
-  var network = Network { leaving: List.filled(2 * land.size + 2, List<Int>()) }
+  var network = Network { leaving: List.filled(2 * land.size + 2, List<Arc>()) }
   for plot in 0..land.size { network.join(entry(plot), exit(plot)) }
   for plot, site in land {
     if site.touches_first { network.join(first_forest, entry(plot)) }
@@ -44,9 +46,9 @@ pub fn Lanes.new(land: [Site]) -> Lanes {
 }
 
 fn Network.join(edit self, from: Int, to: Int) {
-  @leaving[from].push(@ends.size)
-  @leaving[to].push(@ends.size + 1)
-  @ends.extend([to, from])
+  id = u32(@is_forward.size)
+  @leaving[from].push(Arc { id, to: u32(to) })
+  @leaving[to].push(Arc { id: id + 1, to: u32(from) })
   @is_forward.extend([true, false])
 }
 
@@ -77,6 +79,7 @@ fn Lanes.open_arcs(self) -> List<Bool> {
 fn Lanes.cheapest_way(self, basket: Basket, from: Int, to: Int) -> Way? {
   (network, is_open) = (@network.value, @open_arcs())
   var search = graph.Search.new(network.leaving.size)
+  var is_settled = List.filled(network.leaving.size, false)
   search.start([graph.Step { to: from, cost: 0 }])
   while search.next() is some((node, cost)) and cost <= basket.left {
     if node == to {
@@ -86,9 +89,12 @@ fn Lanes.cheapest_way(self, basket: Basket, from: Int, to: Int) -> Way? {
     }
 
     for arc in network.leaving[node] {
-      if not is_open[arc] { continue }
-      step = graph.Step { to: network.ends[arc], cost: @price(basket, arc), edge: u32(arc) }
-      _ = search.relax(step)
+      if is_settled[arc.to] or not is_open[arc.id] { continue }
+      price = @price(basket, arc.id)
+      _ = search.relax(graph.Step { to: arc.to, cost: price, edge: arc.id })
+
+      // Nothing later can beat a free step, and most arcs lead to a node that has had one.
+      is_settled[arc.to] = price == 0
     }
   }
 
@@ -110,18 +116,40 @@ pub fn Lanes.add(edit self, way: Way) {
   }
 }
 
+// Each lane's plots, from the first forest to the second.
+pub fn Lanes.routes(self) -> List<List<Int>> {
+  var untraced = copy @load, found = List<List<Int>>()
+  for _ in 0..@count {
+    var route = List<Int>(), node = @first_forest()
+    while node != @second_forest() {
+      arc = @network.leaving[node].first_where(it => untraced.get(it.id) is some(1..))
+        else panic("a lane leaves each node that it enters")
+      untraced.get_or_insert(arc.id, 0) -= 1
+      if @plot_of(arc.id) is some(plot) { route.push(plot) }
+      node = arc.to
+    }
+
+    found.push(route)
+  }
+
+  found
+}
+
 // The plots that the lanes can't do without, which make up the corridor's narrowest parts.
-pub fn Lanes.pinch_points(self, basket: Basket) -> List<Int> {
+pub fn Lanes.pinch_points(self, basket: Basket) -> List<Int> { @without_detour(basket, 0) }
+
+// The pinch points that have no detour even if each plot can be had that costs up to `top_price`.
+pub fn Lanes.without_detour(self, basket: Basket, top_price: Int) -> List<Int> {
   (network, is_open) = (@network.value, @open_arcs())
-  free_moves = graph.Graph.of(network.leaving, (moves, arcs) => {
+  usable = graph.Graph.of(network.leaving, (moves, arcs) => {
     for arc in arcs {
-      if is_open[arc] and @price(basket, arc) == 0 { moves.add(network.ends[arc]) }
+      if is_open[arc.id] and @price(basket, arc.id) <= top_price { moves.add(arc.to) }
     }
   })
 
   // A full plot's exit leads back to its entry, so the two are in one component just when there's
-  // a free detour.
-  component = free_moves.strongly_connected_components().labels
+  // a detour.
+  component = usable.strongly_connected_components().labels
   var found = List<Int>()
   for plot in 0..@plot_count {
     is_full = not is_open[entry(plot)]
@@ -136,19 +164,24 @@ pub fn Lanes.cheapest_detour(self, basket: Basket, plot: Int) -> Way? {
   @cheapest_way(basket, entry(plot), exit(plot))
 }
 
-// Lets any number of lanes use this plot, so that it no longer counts as narrow.
-pub fn Lanes.share(edit self, plot: Int) { @is_shared[plot] = true }
+// Lets any number of lanes use these pinch points, so that they no longer count as narrow. Returns
+// false, and shares none of them, if nothing would then be left to count as narrow.
+pub fn Lanes.try_to_share(edit self, points: [Int]) -> Bool {
+  for plot in points { @is_shared[plot] = true }
+  if not @is_shared_throughout() { return true }
+  for plot in points { @is_shared[plot] = false }
+  false
+}
 
-// Whether shared plots lead from forest to forest, so that nothing is left to count as narrow.
-pub fn Lanes.is_shared_throughout(self) -> Bool {
+// Whether shared plots lead from forest to forest.
+fn Lanes.is_shared_throughout(self) -> Bool {
   network = @network.value
   var is_reached = List.filled(network.leaving.size, false), due: List<Int> = [@first_forest()]
   while due.pop() is some(node) {
     for arc in network.leaving[node] {
-      next = network.ends[arc]
-      if is_reached[next] or not network.is_forward[arc] or @is_narrow(arc) { continue }
-      is_reached[next] = true
-      due.push(next)
+      if is_reached[arc.to] or not network.is_forward[arc.id] or @is_narrow(arc.id) { continue }
+      is_reached[arc.to] = true
+      due.push(arc.to)
     }
   }
 

@@ -3,6 +3,7 @@ import ./basket { Basket }
 import ./chains
 import ./land { cost_of, is_chain, is_cheapest_chain, Site }
 import ./lanes { Lanes, width }
+import ./widening { widen }
 
 // `bought` has the chain's plots and those that widen it, apart from any that were already held.
 pub data Corridor { chain: List<Int>, bought: List<Int>, width: Int } where width >= 1
@@ -93,7 +94,10 @@ fn plan_from_lanes_of(offered: Basket) -> Corridor {
   claim Plan.corridor(result).is_cheapest_inside(offered.land)
 
   var kept = Basket(offered.held_land(), offered.money), lanes = Lanes(kept.land)
-  buy_lanes(edit lanes, edit kept)
+  while lanes.cheapest_addition(kept) is some(way) {
+    kept.buy(way.plots)
+    lanes.add(way)
+  }
 
   var basket = Basket(offered.land, offered.money)
   basket.buy(kept.bought)
@@ -102,41 +106,4 @@ fn plan_from_lanes_of(offered: Basket) -> Corridor {
   chain = chains.cheapest(basket.held_land()) else panic("a lane is a chain")
   if chain.cost > basket.money { panic("the chain's plots have been bought") }
   Corridor { chain: chain.plots, bought: basket.bought, width: width(basket) }
-}
-
-// Each round widens the narrowest parts as far as the money allows. Whole lanes come first, since
-// only they make the corridor wider from end to end. The pinch points that are left can't be
-// helped, so the next round looks past them to the next narrowest parts.
-fn widen(edit basket: Basket) {
-  claim basket.grew_from(old basket)
-
-  var lanes = Lanes(basket.land)
-  while basket.can_afford_more() and not lanes.is_shared_throughout() {
-    buy_lanes(edit lanes, edit basket)
-    buy_detours(lanes, edit basket)
-    for plot in lanes.pinch_points(basket) { lanes.share(plot) }
-  }
-}
-
-fn buy_lanes(edit lanes: Lanes, edit basket: Basket) {
-  claim basket.grew_from(old basket)
-
-  while lanes.cheapest_addition(basket) is some(way) {
-    basket.buy(way.plots)
-    lanes.add(way)
-  }
-}
-
-// Buys a way around each pinch point that it can, beginning with the cheapest.
-fn buy_detours(lanes: Lanes, edit basket: Basket) {
-  claim basket.grew_from(old basket)
-
-  quotes = lanes.pinch_points(basket).filter_map(plot => {
-    lanes.cheapest_detour(basket, plot).map(way => (way.cost, plot))
-  })
-
-  for (_, plot) in quotes.sorted() {
-    // An earlier detour may have used up the money, or made this one cheaper.
-    if lanes.cheapest_detour(basket, plot) is some(way) { basket.buy(way.plots) }
-  }
 }

@@ -171,3 +171,32 @@ test "a strip beside a corridor makes no difference to how it's widened" (seed: 
   :corridor(beside) = plan(land, money) else panic("the strip is a chain")
   expect beside.bought.sorted() == alone.bought.sorted()
 }
+
+test "each of two blocks is widened as if the other weren't there" {
+  rows = [".22", "111", "...", ".11", ".00", "000"]
+  expect bought(rows, 7) == ".## ### ... .11 .00 000"
+  expect bought(rows, 9) == ".## ### ... .## .00 000"
+}
+
+test "all of a block is bought beside a strip, though it's entered through one plot" {
+  rows = ["11111111", "........"][..]
+    + List.filled(3, ".1111111"[..])
+    + ["11111111"]
+    + List.filled(3, ".1111111"[..])
+  expect not bought(rows, 99).contains("1")
+}
+
+test "of two detours that cost the same, it buys the one that helps more, in any order of plots" (
+  seed: u64,
+) {
+  var rng = random.new(seed), land = grid(["1111111", "...1111", ".111111", "1111111", ".999999"])
+  var order = List.filled_by(land.size, plot => plot)
+  rng.shuffle(edit order)
+  land = order.map(plot => Site {
+    ..land[plot],
+    neighbors: land[plot].neighbors.map(other => order.find(other) else panic("it has every plot")),
+  })
+
+  :corridor(corridor) = plan(land, 24 + 3 * 9) else panic("the money covers a chain")
+  expect corridor.bought.map(plot => order[plot]).sorted() == List.filled_by(27, plot => plot)
+}
