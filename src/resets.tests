@@ -3,13 +3,11 @@ import tasks
 import server/scenarios {
   anonymous, checkpoint, count_writes_containing, power_loss, Reply, start, wait,
 }
-import ./scenes { code_for, is_refusal, log_in, send_reset, sign_up, valley, with_server }
+import ./scenes {
+  code_for, is_refusal, log_in, send_reset, sign_up, try_password, valley, with_server,
+}
 
 const new_password = "a brand new password"
-
-fn try_password(name: Str, password: Str) -> Reply {
-  anonymous().post("/login", json.object().put("name", name).put("password", password).finish())
-}
 
 test "a grower who forgot their password gets back in, and signs" with scenarios {
   with_server(() => {

@@ -49,6 +49,10 @@ pub fn log_in(name: Str) -> TestClient {
     .with_login(anonymous().post("/login", "name={name}&password={name}+password", :form))
 }
 
+pub fn try_password(name: Str, password: Str) -> Reply {
+  anonymous().post("/login", json.object().put("name", name).put("password", password).finish())
+}
+
 // The admin makes a reset code for this member.
 pub fn code_for(name: Str) -> Text {
   reply = log_in("fund").post("/members/{name.percent_encode()}/reset", "")
