@@ -1,12 +1,13 @@
 // What ADMIN_NAME and ADMIN_PASSWORD do when the service starts again.
+import random
 import server/scenarios { anonymous, kill, start, start_command }
 import ./scenes { code_for, is_refusal, log_in, send_reset, sign_up, try_password, with_server }
 
 const new_password = "a brand new password"
 
-fn expect_no_start(password: Str) {
+fn expect_no_start(password: Str, name: Str = "fund") {
   kill()
-  server = start_command("ADMIN_PASSWORD='{password}'")
+  server = start_command("ADMIN_NAME={name} ADMIN_PASSWORD='{password}'")
   expect server.wait_for_exit(10s) is some(1..) and server.stderr().contains("ADMIN_PASSWORD")
 }
 
@@ -32,5 +33,51 @@ test "a new ADMIN_PASSWORD replaces the admin's, and ends their tokens and every
     start(["ADMIN_NAME=ani", "ADMIN_PASSWORD=a password for ani"])
     expect try_password("ani", "a password for ani").status() == 401
     expect try_password("ani", "ani password").int_at("role") == 0
+  })
+}
+
+// Two admins, a member of staff and a grower.
+const names = ["fund", "treasurer", "sari", "ani"]
+
+test "only a different password for an admin changes anything, over any restarts" (seed: u64)
+    with scenarios {
+  with_server(() => {
+    var rng = random.new(seed), passwords = names.map(name => Text("{name} password"))
+    _ = (sign_up("sari"), sign_up("ani"), sign_up("budi"), log_in("fund").put("/staff/sari", ""))
+    start(["ADMIN_NAME=treasurer", "ADMIN_PASSWORD=treasurer password"])
+
+    for round in 0..4 {
+      clients = List.filled_by(names.size, at => {
+        anonymous().with_login(try_password(names[at], passwords[at]))
+      })
+
+      code = clients[rng.below(2)].post("/members/budi/reset", "").text_at("code")
+      chosen = rng.below(names.size)
+      name = if rng.below(2) == 0 { Text(names[chosen]) } else { names[chosen].upper_ascii() }
+      good: List<Text> = [passwords[chosen], "{name} password", "password number {round}"]
+      given = rng.choice(good + ["", "abc", "iloveyou", names[chosen]]) else panic("there are some")
+
+      is_new = chosen < 2 and given != "" and given != passwords[chosen]
+      is_replaced = is_new and good.has(given)
+      if is_new and not is_replaced {
+        expect_no_start(given, name)
+        start(["ADMIN_PASSWORD="])
+      } else {
+        start(["ADMIN_NAME={name}", "ADMIN_PASSWORD={given}"])
+      }
+
+      if is_replaced {
+        expect try_password(name, passwords[chosen]).status() == 401
+        passwords[chosen] = given
+      }
+
+      for at, client in clients {
+        expect client.get("/auctions").status()
+          == if is_replaced and at == chosen { 401 } else { 200 }
+        expect try_password(names[at], passwords[at]).int_at("role") == [2, 2, 1, 0][at]
+      }
+
+      expect send_reset(code, new_password).status() == if is_replaced { 403 } else { 204 }
+    }
   })
 }
