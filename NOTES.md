@@ -1,6 +1,10 @@
 # Notes
 
 ## Open questions
+- **May the first start after this upgrade sign the admin out?** The same `ADMIN_PASSWORD` should
+  change nothing, but the account library can't compare a password outside a request, and older
+  releases kept no hash of their own. So for an admin whom one of them added, the first password
+  that's given counts as new, even if it's the same. Ignoring one that is new would be worse.
 - **How should land that changes hands be offered for again?** A closed auction's map can't be
   corrected, so it keeps each id for its old grower until its last day, even if that plot lost. A
   new id gets around that, but the service then can't tell if the land is paid for twice.
@@ -34,7 +38,8 @@
 7. No grower is ever shown another grower's price, in any round.
 8. An offer or pledge is only made, and only keeps its plot from other auctions, while it can become
    a contract.
-9. A password is only replaced with that member's own valid code.
+9. A password is only replaced with that member's own valid code, or an admin's by starting the
+   service with a different `ADMIN_PASSWORD`.
 10. No reset code can be read from the log or the saved data.
 11. An all-or-nothing auction has no signed contract unless contracts that last long enough form an
     unbroken corridor between its forests, even after a crash or requests that race.
@@ -114,4 +119,7 @@
   It works once, for less than 24 hours, and only while it's that member's newest.
 - Using a code sets the member's password and ends all their tokens. A password that joining would
   refuse, such as the member's own name, is refused and leaves the code usable.
+- A new `ADMIN_PASSWORD` ends every unused reset code, whichever admin made it. Adding an admin ends
+  none. As for a first admin, it's also refused if it's blank or has a control character, such as a
+  line break. An empty one counts as none.
 - Accounts and auctions are never deleted. Paying growers happens outside the service.

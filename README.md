@@ -38,6 +38,23 @@ send $ani POST $plots/a/sign
 send $fund GET /auctions/$id/corridor
 ```
 
+## Changing the admin's password
+
+Stop the service, and start it with that admin's name and the new password:
+
+    ADMIN_NAME=fund ADMIN_PASSWORD='another long password' tmp/main
+
+That replaces their password, and ends their tokens and every unused reset code. Do it for each
+admin whose password is known to someone who has left. Other members' tokens and passwords stay,
+including any password that was set with a code before then.
+
+- If joining would refuse the password, the service says so, changes nothing and doesn't start.
+- The same password, or none, changes nothing. But starting with an earlier one brings that back, so
+  update it wherever the service is started from.
+- If `ADMIN_NAME` is a grower or a member of staff, nothing changes. A new name adds another admin.
+- For an admin who was added by a release that couldn't do this, the first start with a password
+  counts as a change, even if it's the same one. Such a release can't open the data afterward.
+
 ## Plot ids
 
 **An id means the same land in every auction,** so a contract for plot a in one counts for plot a in
@@ -244,13 +261,15 @@ Neither proof keeps a losing price from staff. After closing, they can see most 
 the budget until those plots get offers.
 
 **Proved of passwords**
-- Only one function calls the account library to replace a password. It does so only for a member
-  whose saved code has the hash of the one that it was given, and hasn't expired.
+- Only two functions call the account library to replace a password. The one that routes can reach
+  does so only for a member whose saved code has the hash of the one that it was given, and hasn't
+  expired. The other does so only for an admin, and leaves no reset code.
 - The function that uses up a code removes it, and nobody else's.
 
 That each reset calls that function, so that a code works only once, is only tested. So is that the
 route passes on the code and password that were sent, that a newer code replaces an older one, and
-that a code expires after 24 hours.
+that a code expires after 24 hours. So is that a start replaces an admin's password just when
+`ADMIN_PASSWORD` is different and sound, and ends their tokens.
 
 **Checked on every change,** which isn't saved if it breaks one of these
 - Offers are only open or pledged while they and the signed contracts form a whole corridor of

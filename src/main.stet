@@ -12,6 +12,7 @@ import server/saved_state
 import server/store
 import ./access
 import ./accounts
+import ./admins
 import ./auctions
 import ./closing
 import ./growers
@@ -21,7 +22,7 @@ import ./plots
 import ./privacy
 import ./resets
 import ./rounds
-import ./state { admin_role, database, Offer, OfferIndexes, PlotKey, staff_role }
+import ./state { database, Offer, OfferIndexes, PlotKey, staff_role }
 import ./turns
 
 // These are the only functions that can open a sealed price.
@@ -44,11 +45,13 @@ claim before Offers.put inside turns.run { true }
 claim before Offers.update inside turns.run { true }
 claim before Offers.remove inside turns.run { true }
 
-// A reset code is the only way to replace a password.
-claim never uses members.set_password except [resets.replace_password]
+// A reset code is the only way to replace a password, apart from an admin's at startup.
+claim never uses members.set_password except [resets.replace_password, admins.replace_password]
 claim never uses members.new_password
 
 fn add_routes(edit router: http.Router<Text>) {
+  claim never uses members.set_password except [resets.replace_password]
+
   accounts.add_routes(edit router)
   auctions.add_routes(edit router)
   closing.add_routes(edit router)
@@ -74,7 +77,7 @@ pub fn main() {
   // Check the settings first, since opening the data may upgrade it, and that can't be undone.
   http_config.validate(host)
   with saved_state.Store = database.open() {
-    members.add_admin_from_env("ADMIN_NAME", "ADMIN_PASSWORD", database, role: admin_role)
+    admins.set_up()
     cores.each(config.core_count(port), _ => {
       http.serve(
         host,

@@ -53,7 +53,7 @@ fn reset(_: Anyone<NoLimit>, request: Request, body: json.Doc) -> Response {
 }
 
 // `hash_password` makes each of joining's checks but this one.
-fn hash_as_at_joining(password: Str, name: Str) -> members.PasswordHash {
+pub fn hash_as_at_joining(password: Str, name: Str) -> members.PasswordHash {
   error.check(
     unicode.name_key(password) != unicode.name_key(name),
     "the password can't be the name that you sign in with",

@@ -153,6 +153,10 @@ pub type State {
   pub bids: store.Table<PlotKey, Private<Price>> = store.Table(),
   pub offers: store.Table<PlotKey, Offer, store.InMemory, OfferIndexes> = store.Table(),
   pub reset_codes: store.Table<Text, ResetCode, store.InMemory, ResetCodeIndexes> = store.Table(),
+
+  // A hash of each admin's password, by their id. The account library can only compare one in a
+  // request, so this is how a start tells whether ADMIN_PASSWORD has changed.
+  pub admin_passwords: store.Table<Text, Text> = store.Table(),
 }
 
 pub State is store.Tables
@@ -232,7 +236,7 @@ pub State is saved_state.Stored {
   // This runs after every change, whichever route made it. If a rule is broken, nothing is saved.
   fn rules(before: State, after: State, edit tx: Tx) {
     // A new table won't compile until it's listed here.
-    State { auctions, plots, bids, offers, reset_codes } = after
+    State { auctions, plots, bids, offers, reset_codes, admin_passwords: _ } = after
 
     terms_stand = auctions.all_changes(before.auctions, (_, earlier, later) => {
       earlier is none or earlier?.terms == later?.terms
