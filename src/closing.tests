@@ -154,3 +154,32 @@ test "an awarded corridor is secured once its whole chain is under contract, in 
     expect auction.is_secured() and auction.offers() == "a:signed b:signed d:open e:open f:open"
   })
 }
+
+test "a closing is carried out or changes nothing, whatever becomes of its sender as it waits"
+    with scenarios {
+  with_server(() => {
+    (auction, ani, _) = valley(40)
+    sari = scenes.appoint_sari()
+    with_key = sari.with_header("idempotency-key", "close")
+    (mishap, refusal) = each(
+      (auction.fund.new_request("DELETE", "/staff/sari", ""), 403),
+      (sari.new_request("POST", "/logout", ""), 401),
+      (with_key.new_request("POST", "/auctions", scenes.auction_json(50)), 409),
+    )
+
+    closing = with_key.new_request("POST", "{auction.path}/close", "")
+
+    // A plan takes no time in a scene, so a slow disk stands in for it.
+    scenarios.set_disk_fault(:slow(2s))
+    (reply, _) = tasks.all(
+      () => closing.send(),
+      () => {
+        _ = tasks.sleep(1s)
+        mishap.send()
+      },
+    )
+
+    outcome = (reply.status(), auction.standing(), auction.bid(ani, "a", 15).status())
+    expect outcome == (204, "awarded 33", 409) or outcome == (refusal, "bidding 0", 204)
+  })
+}

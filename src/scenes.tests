@@ -53,6 +53,13 @@ pub fn try_password(name: Str, password: Str) -> Reply {
   anonymous().post("/login", json.object().put("name", name).put("password", password).finish())
 }
 
+// Makes Sari a member of staff.
+pub fn appoint_sari() -> TestClient {
+  sari = sign_up("sari")
+  expect log_in("fund").put("/staff/sari", "").status() == 204
+  sari
+}
+
 // The admin makes a reset code for this member.
 pub fn code_for(name: Str) -> Text {
   reply = log_in("fund").post("/members/{name.percent_encode()}/reset", "")
