@@ -1,3 +1,4 @@
+import tasks
 import server/scenarios { Call, day, TestClient, wait }
 import ./scenes { drawn_auction, open_auction, TestAuction, valley, with_server }
 
@@ -121,5 +122,39 @@ test "more money doesn't trade two lanes for a cheaper chain" with scenarios {
     expect auction.set_budget(66).status() == 204
     expect auction.offers() == "a:signed b:open c:signed d:open i:open j:signed k:signed l:signed"
     expect auction.standing() == "awarded 63" and auction.width() == 2
+  })
+}
+
+// Everything that staff can see of the auction.
+fn all_of(auction: TestAuction) -> Text { auction.corridor().body + auction.map().body }
+
+test "a request that's refused changes nothing, whenever its sender loses the right to it"
+    with scenarios {
+  with_server(() => {
+    ((auction, ani, _), occasion) = (valley(70), each(Occasion.all))
+    sari = scenes.appoint_sari()
+    request = lead_up_to(occasion, TestAuction { ..auction, fund: sari }, ani)
+    other = open_auction(50)
+    other.enter("z", "ani", [])
+
+    (sender, path, body) = if occasion is :decline {
+      (ani, "{other.plot("z")}/bid", `{"price":5}`)
+    } else {
+      (sari, "{other.path}/budget", `{"budget":5}`)
+    }
+
+    mishap = each(
+      auction.fund.new_request("DELETE", "/staff/sari", ""),
+      sender.new_request("POST", "/logout", ""),
+      sender.with_header("idempotency-key", key).new_request("PUT", path, body),
+    )
+
+    before = all_of(auction)
+    (reply, _) = simulate(only: [], () => tasks.all(() => request.send(), () => mishap.send()))
+    if reply.status() == 204 {
+      expect auction.standing() == "awarded 63"
+    } else {
+      expect reply.status() is 401 | 403 | 409 and all_of(auction) == before
+    }
   })
 }
