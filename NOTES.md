@@ -108,8 +108,11 @@
   those offers. Until then they're still shown as open.
 - A signature counts from when it gets its turn, and not from when it was sent. So does a new
   budget: if the auction has been reopened by then, it's set as during bidding, and plans nothing.
-- A new budget waits for a closing of its auction that's under way. A closing that gives up with 503
-  isn't refused but cut short: it may have stopped the bidding, and has to be sent again.
+- A closing counts from when it stops the bidding. Its plan is made even if its sender is then
+  dismissed or logs out, and its `Idempotency-Key` is used up from then.
+- A new budget waits for a closing of its auction that's under way. A closing that gets 503, for
+  want of time or because its plan can't be saved, isn't refused but cut short: it may have stopped
+  the bidding, and has to be sent again, with the same key or another.
 - Staff see a price only while it's offered, pledged or signed, and a shortfall if there's no
   corridor. Growers see neither the budget nor anyone else's plots or offers.
 - Staff can't have plots, and someone who has plots can't be made staff.

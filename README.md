@@ -161,8 +161,9 @@ Money is in whole rupiah. `…` stands for `/auctions/:id`.
 | | `POST /members/:name/reset` | Returns a `code` for a member who has forgotten their password |
 
 - An auction's stage is `bidding`, `closing`, and then `awarded`, `over_budget` (with its
-  `shortfall`) or `no_chain`. If a crash leaves it at `closing`, close it again. From its
-  `uncut_until` day, a request that would plan it makes it `expired`.
+  `shortfall`) or `no_chain`. If a crash or a 503 leaves it at `closing`, close it again. A closing
+  that's refused leaves it `bidding`. From its `uncut_until` day, a request that would plan it makes
+  it `expired`.
 - An `awarded` auction is `secured` when every plot of its chain is under a contract that lasts long
   enough, there or in another auction.
 - A contract runs until the start of its `uncut_until` day, in UTC. From then another auction may
@@ -297,6 +298,8 @@ that a code expires after 24 hours. So is that a start replaces an admin's passw
 - That an offer which can no longer be signed keeps its plot from no other auction.
 - That a decline gets through while others sign, and that a request which is refused for its
   idempotency key changes nothing.
+- That a closing, decline, lapse or new budget is carried out or changes nothing, if its sender is
+  dismissed, logs out or uses its key again meanwhile.
 - That joining refuses a name with an @ or outside ASCII, and that older accounts with one can log
   in.
 - That a reset ends the member's tokens, refuses the passwords that joining does, and puts no code

@@ -15,24 +15,23 @@ pub fn add_routes(edit router: http.Router<Text>) {
 }
 
 // Bidding is stopped in a change of its own, or a grower could put off the plan for ever by
-// changing a price. If the request is cut short after that, sending it again finishes the job.
+// changing a price. That's the request's own write, so nothing can refuse it afterward. If it's cut
+// short then, sending it again finishes the job, even as a repeat.
 fn close(staff: Staff<Text>, request: Request, id: Str) -> Response {
-  // `database.change` doesn't look at the request's idempotency key.
-  earlier = turns.rehearse(request, staff, (state, _) => stop_bidding(edit state, id))
-  if earlier is some(response) { return response }
-
   turns.hold_auction(id, () => {
-    database.change(staff, (state, _) => stop_bidding(edit state, id))
-    replanning.write(request, staff, id, state => {
-      if state.auction(id).stage is not :closing {
-        fail error.conflict("bidding has closed", code: "closed")
-      }
+    response = database.write(request, staff, (state, _) => {
+      stop_bidding(edit state, id)
+      http.empty(204)
     })
+
+    replanning.finish_closing(request, id)
+    response
   })
 }
 
 fn stop_bidding(edit state: State, id: Str) {
-  if not state.is_bidding(id) { return }
+  if state.is_closing(id) { return }
+  state.check_bidding(id)
   check_map(state, id)
   _ = state.auctions.update(id, auction => auction.stage = :closing)
 }

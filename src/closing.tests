@@ -183,3 +183,17 @@ test "a closing is carried out or changes nothing, whatever becomes of its sende
     expect outcome == (204, "awarded 33", 409) or outcome == (refusal, "bidding 0", 204)
   })
 }
+
+test "a closing whose plan can't be saved gets 503, and any closing then finishes it"
+    with scenarios {
+  with_server(() => {
+    auction = valley(40).0
+    keyed = auction.fund.with_header("idempotency-key", "close")
+    reply = simulate(() => keyed.post("{auction.path}/close", ""))
+    if auction.standing() != "closing 0" { return }
+
+    if reply.end is :status(status) { expect status == 503 }
+    expect each(keyed, auction.fund).post("{auction.path}/close", "").status() == 204
+    expect auction.standing() == "awarded 33"
+  })
+}

@@ -40,10 +40,10 @@ claim never uses private_rows.Private.read_for_index
 type Offers = store.Table<PlotKey, Offer, store.InMemory, OfferIndexes>
 
 // Nothing changes an offer while a plan is being made.
-claim before market.decide inside turns.run { true }
-claim before Offers.put inside turns.run { true }
-claim before Offers.update inside turns.run { true }
-claim before Offers.remove inside turns.run { true }
+claim before market.decide inside turns.take_turn { true }
+claim before Offers.put inside turns.take_turn { true }
+claim before Offers.update inside turns.take_turn { true }
+claim before Offers.remove inside turns.take_turn { true }
 
 // A reset code is the only way to replace a password, apart from an admin's at startup.
 claim never uses members.set_password except [resets.replace_password, admins.replace_password]

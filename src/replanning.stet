@@ -1,6 +1,7 @@
 // Saves a change together with the new plan that it calls for.
 import error
 import server/http { Request, Response }
+import server/rules
 import server/saved_state
 import ./expiry
 import ./market { Decision }
@@ -45,18 +46,7 @@ fn plan_and_save(
 
       // The auction was reopened while this request waited for its turn.
       if state.is_bidding(id) { return http.empty(204) }
-
-      if state.auction(id).terms.have_run_out(tx.now) {
-        expiry.end(edit state, id)
-        return http.empty(204)
-      }
-
-      expiry.free_plots(edit state, id, tx.now)
-      if decision is some(made) and market.carry_out(edit state, id, tx.now, made) {
-        pledges.bind(edit state, id)
-        return http.empty(204)
-      }
-
+      if save_plan(edit state, id, tx.now, decision) { return http.empty(204) }
       tx.rollback()
       http.empty(not_yet)
     })
@@ -65,6 +55,53 @@ fn plan_and_save(
     now = Clock.now()
     decision = database.read(request, state => decide_after(state, id, now, change))
   }
+}
+
+// Makes the first plan, if the auction is `closing`. The closing has already been accepted, so this
+// is done in nobody's name, and a failure is never reported as a refusal.
+pub fn finish_closing(request: Request, id: Str) {
+  claim succeeds or fails error.Error { status: 503, .. }
+
+  _ = turns.take_turn(
+    () => if database.state().is_closing(id) { none } else { some(http.empty(204)) },
+    () => {
+      var decision: Decision? = none
+      while not try_first_plan(id, decision) {
+        now = Clock.now()
+        decision = database.read(request, state => decide_after(state, id, now, _ => {}))
+      }
+
+      http.empty(204)
+    },
+  ) catch e {
+    // The server would turn a plain 503 into a 500, since that says that nothing was saved.
+    Log.line("a closing was cut short: {e}")
+    fail error.outcome_unknown("the plan may not have been saved", :unknown, :app)
+  }
+}
+
+fn try_first_plan(id: Str, decision: Decision?) -> Bool {
+  database.change(rules.no_caller(), (state, tx) => {
+    tx.allow_when_full()  // as a change by staff is
+    is_done = not state.is_closing(id) or save_plan(edit state, id, tx.now, decision)
+    if not is_done { tx.rollback() }
+    is_done
+  })
+}
+
+// From its last day, this ends the auction instead. Returns false if it needs a new decision, and
+// the change then has to be rolled back.
+inline fn save_plan(edit state: State, id: Str, now: Moment, decision: Decision?) -> Bool {
+  if state.auction(id).terms.have_run_out(now) {
+    expiry.end(edit state, id)
+    return true
+  }
+
+  expiry.free_plots(edit state, id, now)
+  made = decision else return false
+  if not market.carry_out(edit state, id, now, made) { return false }
+  pledges.bind(edit state, id)
+  true
 }
 
 // Returns none if the change is refused. It's left to the write to say so, since only that knows

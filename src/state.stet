@@ -165,6 +165,8 @@ pub fn State.auction(self, id: Str) -> Auction { error.found(@auctions.get(id)) 
 
 pub fn State.is_bidding(self, id: Str) -> Bool { @auctions.get(id)?.stage is some(:bidding) }
 
+pub fn State.is_closing(self, id: Str) -> Bool { @auctions.get(id)?.stage is some(:closing) }
+
 pub fn State.is_all_or_nothing(self, id: Str) -> Bool {
   @auctions.get(id)?.terms.all_or_nothing == true
 }

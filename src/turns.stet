@@ -6,7 +6,7 @@ import server/saved_state
 import server/slots
 import ./state { database, State }
 
-// The options for a route that calls `run`. Once a request has tried a write, it may compute for
+// The options for a route that takes a turn. Once a request has tried a write, it may compute for
 // only 40 times `cpu`, so that has to cover the time limit.
 pub const slow = http.Options { time_limit: 120s, cpu: 3s }
 
@@ -23,12 +23,19 @@ pub fn run(
   change: pure fn(edit State, Moment) fails error.Error,
   save: fn() -> Response fails error.Error,
 ) -> Response {
-  if rehearse(request, caller, change) is some(response) { return response }
-  one_at_a_time("offers", save)
+  take_turn(() => rehearse(request, caller, change), save)
 }
 
-// A closing stops the bidding before it has its turn. If a new budget then made the first plan, the
-// closing would be refused though it had changed something. So both hold the auction first.
+// Calls `save` in the request's turn, unless there's an early answer, which needs none.
+pub fn take_turn(
+  early_answer: fn() -> Response? fails error.Error,
+  save: fn() -> Response fails error.Error,
+) -> Response {
+  early_answer() else one_at_a_time("offers", save)
+}
+
+// A closing stops the bidding before it has its turn. It holds the auction meanwhile, so that a new
+// budget or a second closing comes after it, and doesn't take it for one that was cut short.
 pub fn hold_auction(id: Str, act: fn() -> Response fails error.Error) -> Response {
   one_at_a_time("auction {id}", act)
 }
@@ -40,7 +47,7 @@ fn one_at_a_time(queue: Str, act: fn() -> Response fails error.Error) -> Respons
 
 // Tries a change without saving it, and fails if it's refused. If the request repeats one that has
 // succeeded, this returns that one's response.
-pub fn rehearse(
+fn rehearse(
   request: Request,
   caller: any saved_state.Author,
   change: pure fn(edit State, Moment) fails error.Error,

@@ -70,6 +70,28 @@ fn sign_until_declined(fund: web.Client, grower: web.Client, id: Str, refused: S
   }
 }
 
+// Sari closes another auction while the wedge is being planned, and is dismissed as she waits.
+fn close_behind_the_plan(fund: web.Client, grower: web.Client) {
+  (sari, id) = (signed_in("/join", "sari"), open_auction(fund, 10, all_or_nothing: false))
+  survey = Survey { grower: "ani", tree_age: 30, neighbors: [], forests: ["first", "second"] }
+  put(fund, "/auctions/{id}/plots/a", json.encode(survey))
+  put(grower, "/auctions/{id}/plots/a/bid", json.object().put("price", 10).finish())
+  _ = fund.request("/staff/sari", web.Request { method: "PUT" })
+
+  (reply, _) = tasks.all(
+    () => sari.send("/auctions/{id}/close", web.Request { method: "POST" }),
+    () => {
+      _ = tasks.sleep(1s)
+      fund.request("/staff/sari", web.Request { method: "DELETE" })
+    },
+  )
+
+  stage = fund.get("/auctions/{id}/corridor").json().at("stage").text()
+  if (reply.status(), stage[..]) is not (204, "awarded") | (403, "bidding") {
+    panic("a closing was left half done")
+  }
+}
+
 fn main() {
   var server = start()
   (fund, ani) = (signed_in("/login", "fund"), signed_in("/join", "ani"))
@@ -82,7 +104,10 @@ fn main() {
   if refusal.status() != 409 { panic("a plot over the limit wasn't refused") }
 
   began = Clock.monotonic()
-  _ = fund.post("/auctions/{id}/close", :empty)
+  _ = tasks.all(
+    () => fund.post("/auctions/{id}/close", :empty),
+    () => close_behind_the_plan(fund, ani),
+  )
   Console.print("closing took {Clock.monotonic() - began}")
 
   chain = fund.get_json<Corridor>("/auctions/{id}/corridor").chain
