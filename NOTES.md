@@ -80,7 +80,8 @@
 - After closing, staff may raise or lower the budget at any stage, and the auction plans again as it
   does after a decline, even if the amount is the same.
 - A budget below the auction's own signed contracts gets 409 `below_contracts`, even from its
-  `uncut_until` day. Open offers and pledges don't count toward that, since a plan can withdraw them.
+  `uncut_until` day. Open offers and pledges don't count toward that, since a plan can withdraw
+  them.
 - An auction is secured when every plot of its chain is under a contract that lasts long enough,
   there or in another auction.
 - In an all-or-nothing auction, a signature makes a pledge. As soon as a signature or a new plan

@@ -63,7 +63,7 @@ all the others. Use the fund's own code for each piece of land, and never use it
 - Entering or correcting a plot gets 409 `id_in_use` if another auction has that id for a different
   grower, until that auction's `uncut_until` day begins. Plots that are already saved stay.
 - **A clash between one grower's own plots isn't caught.** If two of them get the same id, a
-  contract for one is taken to protect the other, and a corridor can show as `secured` when it isn't.
+  contract for one is taken to protect the other, and a corridor can wrongly show as `secured`.
 
 If land has changed hands, what staff do depends on the auction that has it for the old grower:
 - If that still takes bids, remove the plot there, and then enter it for the new grower in each.
@@ -177,9 +177,10 @@ Money is in whole rupiah. `…` stands for `/auctions/:id`.
 - `GET /auctions` and `GET /my/plots` come in pages. Pass a reply's `next` as `?from=`.
 - An auction has up to 2,000 plots, and each lists up to 16 neighbors. A plot's id is up to 64 of
   `a-z0-9.-`, other than `.` and `..`. A price is from 1 to 4,000,000,000.
-- A plan for 2,000 plots usually takes under a second, and about 45 s for the worst map that we
-  tried. Plans and signatures take turns, over all auctions. A request gives up with 503 after 90 s
-  of waiting for its turn, or two minutes in all. Send it again then.
+- A plan for 2,000 plots usually takes a few seconds at most, and about a minute for the worst map
+  that we tried, where each plot has about 32 neighbors. Plans and signatures take turns, over all
+  auctions. A request gives up with 503 after 90 s of waiting for its turn, or two minutes in all.
+  Send it again then.
 
 ## How the rules are kept
 
@@ -192,9 +193,10 @@ price or a budget is stored just as it was sent is only tested.
   that the auction could use would cost less. A plot is free if it's already under a contract that
   lasts long enough, and otherwise costs what was bid. Each of the chain's plots is under offer,
   pledged, or under such a contract.
-- The one exception is an auction whose budget covers its standing offers and pledges. It may get a
-  dearer chain, but only in a plan whose `width` is greater than the cheapest chain's plan has.
-  Even then, no chain through the corridor's own plots is cheaper.
+- The one exception is an auction whose budget covers its standing offers and pledges, which may
+  get a dearer chain in a corridor whose `width` is at least 2. The planner only chooses that if
+  it's wider than its plan for the cheapest chain. Even then, no chain through the corridor's own
+  plots is cheaper.
 - `over_budget` means that the cheapest chain costs exactly `shortfall` more than the signed
   contracts leave of the budget, and `no_chain` that there's no chain. Either way, no offer stays
   open or pledged.
@@ -207,7 +209,8 @@ price or a budget is stored just as it was sent is only tested.
 
 These are proved of the functions that free the plots and save the plan. That the routes call them,
 and that a plan does get saved, is only tested. So are the width, that it's no less than the
-standing offers', and the choice of plots that widen the chain.
+standing offers', and the choice of plots that widen the chain. The planner also checks, on every
+call, that its plan is as wide as it finds those offers to be.
 
 **Proved of binding pledges, and of reopening**
 - Binding turns all of an auction's pledges into contracts if every plot of its chain is pledged or

@@ -11,7 +11,7 @@ pub const grower_role = 0
 pub const staff_role = 1
 pub const admin_role = 2
 
-// The most plots in one auction. It keeps the slowest plan to some seconds.
+// The most plots in one auction. It keeps the slowest plan to about a minute.
 pub const max_plots = 2_000
 
 pub type Name = Text where 1 <= it.size <= 200
