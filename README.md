@@ -161,7 +161,7 @@ Money is in whole rupiah. `…` stands for `/auctions/:id`.
 | | `POST /members/:name/reset` | Returns a `code` for a member who has forgotten their password |
 
 - An auction's stage is `bidding`, `closing`, and then `awarded`, `over_budget` (with its
-  `shortfall`) or `no_chain`. If a crash or a 503 leaves it at `closing`, close it again. A closing
+  `shortfall`) or `no_chain`. If a crash or a 5xx leaves it at `closing`, close it again. A closing
   that's refused leaves it `bidding`. From its `uncut_until` day, a request that would plan it makes
   it `expired`.
 - An `awarded` auction is `secured` when every plot of its chain is under a contract that lasts long

@@ -189,10 +189,21 @@ test "a closing whose plan can't be saved gets 503, and any closing then finishe
   with_server(() => {
     auction = valley(40).0
     keyed = auction.fund.with_header("idempotency-key", "close")
-    reply = simulate(() => keyed.post("{auction.path}/close", ""))
+
+    // A request that's killed has crashed, and the server answers for it.
+    is_killed = each(false, true)
+    reply = if is_killed {
+      simulate(only: [:task_panic], () => keyed.post("{auction.path}/close", ""))
+    } else {
+      simulate(except: [:task_panic], () => keyed.post("{auction.path}/close", ""))
+    }
+
     if auction.standing() != "closing 0" { return }
 
-    if reply.end is :status(status) { expect status == 503 }
+    if reply.end is :status(status) {
+      expect status == if is_killed { 500 } else { 503 }
+    }
+
     expect each(keyed, auction.fund).post("{auction.path}/close", "").status() == 204
     expect auction.standing() == "awarded 33"
   })
