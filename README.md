@@ -7,7 +7,11 @@ Staff open an auction and enter its plots, and growers name a price for each of 
 the service offers contracts for the cheapest chain of mature plots, and spends what's left on
 widening it. If a grower declines, it plans again and keeps the contracts that are signed. In
 an all-or-nothing auction, no contract is made until a whole chain has agreed. Staff can raise or
-lower the budget while growers answer.
+lower the budget while growers answer. Paying growers happens outside the service.
+
+A plot is mature if its `tree_age` is at least the auction's `mature_age`, and two plots are
+neighbors if either lists the other. A corridor's width is its number of lanes, which are chains
+from forest to forest that share no plot.
 
 ## Running it
 
@@ -65,7 +69,9 @@ all the others. Use the fund's own code for each piece of land, and never use it
 - **A clash between one grower's own plots isn't caught.** If two of them get the same id, a
   contract for one is taken to protect the other, and a corridor can wrongly show as `secured`.
 
-If land has changed hands, what staff do depends on the auction that has it for the old grower:
+A closed auction's map can't be corrected, so it keeps each id for its grower until its last day,
+even if that plot lost. If land has changed hands, what staff do depends on the auction that has it
+for the old grower:
 - If that still takes bids, remove the plot there, and then enter it for the new grower in each.
 - If it has closed, and the land is under a contract that lasts long enough, enter the plot for the
   grower who signed. It's then used for free.
