@@ -57,6 +57,22 @@ test "growers see each auction's terms, newest first, but not its budget" with s
   })
 }
 
+test "a page has 50 auctions, or as many as are asked for up to 200" with scenarios {
+  with_server(() => {
+    fund = log_in("fund")
+    for _ in 0..51 {
+      expect fund.post("/auctions", auction_json(100)).status() == 201
+    }
+
+    first = fund.get("/auctions")
+    second = fund.get("/auctions?from={first.text_at("next")}")
+    expect first.int_at("auctions.size") == 50
+    expect second.int_at("auctions.size") == 1 and not second.contains(`"next"`)
+    expect fund.get("/auctions?limit=200").int_at("auctions.size") == 51
+    for limit in [0, 201] { expect fund.get("/auctions?limit={limit}").status() == 400 }
+  })
+}
+
 test "all_or_nothing is true or false, false if it's left out, and shown to growers"
     with scenarios {
   with_server(() => {

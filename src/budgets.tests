@@ -238,3 +238,11 @@ test "a repeat of an earlier request doesn't undo a later budget" with scenarios
     expect summary(auction) == "96 awarded 96 {two_lanes}"
   })
 }
+
+test "a budget is at most 1,000,000,000,000,000" with scenarios {
+  with_server(() => {
+    auction = scenes.open_auction(40)
+    expect auction.set_budget(1_000_000_000_000_000).status() == 204
+    expect auction.set_budget(1_000_000_000_000_001).status() == 400
+  })
+}

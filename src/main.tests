@@ -1,9 +1,13 @@
-// Tests of the whole server, which find each route by themselves.
+// Tests of the whole server. Most of them find each route by themselves.
 import server/access_test { Customer }
 import server/request_search
 import server/scenarios { TestClient, anonymous }
 import server/two_worlds
 import ./scenes { log_in, open_auction, sign_up, TestAuction, valley, with_server }
+
+test "the health check needs no token" with scenarios {
+  with_server(() => { expect anonymous().get("/healthz").status() == 200 })
+}
 
 // Gives the grower bids in three auctions. One has closed, and has both open and settled offers.
 // Another is all-or-nothing, has been reopened, and has a pledge.

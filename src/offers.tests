@@ -150,3 +150,18 @@ test "closing after the last day makes no offer" with scenarios {
     expect auction.close().status() == 204 and auction.offers() == ""
   })
 }
+
+test "during bidding there's no offer to settle, and no corridor" with scenarios {
+  with_server(() => {
+    (auction, ani, _) = valley(60)
+    for (client, verb) in [(ani, "sign"), (ani, "decline"), (auction.fund, "lapse")] {
+      expect auction.settle(client, "a", verb).status() == 404
+    }
+
+    for status in [204, 404] {
+      expect ani.delete("{auction.plot("a")}/bid").status() == status
+    }
+
+    expect auction.corridor().body == `{"stage":"bidding","budget":60,"committed":0,"offers":[]}`
+  })
+}

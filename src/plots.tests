@@ -82,3 +82,28 @@ test "of two auctions that give an id to different growers at once, one is refus
     expect statuses.sorted() == [204, 409]
   })
 }
+
+test "an id is free for another grower once its plot is removed" with scenarios {
+  with_server(() => {
+    (first, second, _, _) = (open_auction(40), open_auction(40), sign_up("ani"), sign_up("cici"))
+    first.enter("a", "ani", [])
+    expect is_refusal(second.fund.put(second.plot("a"), survey_json("cici", [])), 409, "id_in_use")
+    expect first.fund.delete(first.plot("a")).status() == 204
+    second.enter("a", "cici", [])
+
+    expect is_refusal(first.fund.put(first.plot("a"), survey_json("ani", [])), 409, "id_in_use")
+    first.enter("a", "cici", [])
+  })
+}
+
+test "a plot's id has up to 64 characters, and it lists up to 16 neighbors" with scenarios {
+  with_server(() => {
+    (auction, _) = (open_auction(40), sign_up("ani"))
+    auction.enter("p".repeat(64), "ani", [])
+    expect auction.fund.put(auction.plot("p".repeat(65)), survey_json("ani", [])).status() == 404
+
+    neighbors = List.filled_by(17, at => "n{at}")
+    auction.enter("a", "ani", neighbors[..16])
+    expect auction.fund.put(auction.plot("a"), survey_json("ani", neighbors)).status() == 400
+  })
+}

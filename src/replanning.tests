@@ -111,6 +111,35 @@ test "a decline or a lapse keeps the width of the offers that still stand" with 
   })
 }
 
+test "a secured auction keeps the width of the offers that widen it" with scenarios {
+  with_server(() => {
+    (auction, ani) = drawn_auction(crossing, 102, all_or_nothing: true)
+    auction.enter("h", "ani", [], ["first", "second"])
+    _ = auction.bid(ani, "h", 1)
+    _ = auction.close()
+    auction.sign(ani, ["h", "a", "g"])
+
+    expect auction.set_budget(105).status() == 204
+    expect auction.offers() == "a:signed b:open c:open e:open f:open g:signed h:signed"
+    expect auction.standing() == "awarded 102" and auction.width() == 3
+    expect auction.is_secured() and auction.corridor().json_at("chain") == `["h"]`
+  })
+}
+
+test "a plan that keeps its width withdraws the rest of a broken lane" with scenarios {
+  with_server(() => {
+    (auction, ani) = drawn_auction(crossing[..] + [". . .", "h:1 i:1 j:1"], 104)
+    _ = auction.close()
+    expect auction.standing() == "awarded 104" and auction.width() == 3
+
+    auction.sign(ani, ["a", "g"])
+    auction.decline(ani, "i")
+    expect auction.offers()
+      == "a:signed b:open c:open e:open f:open g:signed h:withdrawn i:declined j:withdrawn"
+    expect auction.standing() == "awarded 101" and auction.width() == 2
+  })
+}
+
 test "more money doesn't trade two lanes for a cheaper chain" with scenarios {
   with_server(() => {
     rows = ["a:19 b:2 c:1 d:8", "e:17 f:9 g:4 h:12", "i:12 j:6 k:1 l:14"]

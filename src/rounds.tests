@@ -134,3 +134,23 @@ test "whatever fails, a reopening is saved whole or not at all" with scenarios {
     expect auction.standing() == "bidding 0"
   })
 }
+
+test "a repeat of a closing or a reopening does nothing in a later round" with scenarios {
+  with_server(() => {
+    auction = valley(30, all_or_nothing: true).0
+    (first, second) = (
+      auction.fund.with_header("idempotency-key", "k1"),
+      auction.fund.with_header("idempotency-key", "k2"),
+    )
+
+    closing = first.new_request("POST", "{auction.path}/close", "")
+    reopening = second.new_request("POST", "{auction.path}/reopen", "")
+    expect closing.send().status() == 204 and auction.standing() == "over_budget 0"
+    expect reopening.send().status() == 204
+    expect closing.send().status() == 204 and auction.standing() == "bidding 0"
+
+    expect auction.close().status() == 204
+    expect reopening.send().status() == 204 and auction.standing() == "over_budget 0"
+    expect auction.corridor().int_at("shortfall") == 3
+  })
+}
