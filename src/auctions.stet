@@ -9,7 +9,7 @@ import ./award
 import ./paging { Wanted }
 import ./replanning
 import ./state { Auction, database, Money, Name, State, Terms, Years }
-import ./turns { not_yet }
+import ./turns
 
 pub fn add_routes(edit router: http.Router<Text>) {
   router.read("GET /auctions", list)
@@ -87,18 +87,13 @@ data NewBudget is Json { budget: Money }
 // After closing, the auction plans again with the new budget.
 fn set_budget(staff: Staff<Text>, request: Request, id: Str, new: NewBudget) -> Response {
   // During bidding there's no plan to make, and so no turn to wait for.
-  response = database.write(request, staff, (state, tx) => {
-    if not state.is_bidding(id) {
-      tx.rollback()
-      return http.empty(not_yet)
-    }
-
+  during_bidding = turns.try_write(request, staff, (state, _) => {
+    if not state.is_bidding(id) { return :not_yet }
     change_budget(edit state, staff, id, new.budget)
-    http.empty(204)
+    :ready
   })
 
-  if response.status != not_yet { return response }
-  turns.hold_auction(id, () => {
+  during_bidding else turns.hold_auction(id, () => {
     replanning.write(request, staff, id, state => change_budget(edit state, staff, id, new.budget))
   })
 }

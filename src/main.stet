@@ -39,11 +39,11 @@ claim never uses private_rows.Private.read_for_index
 
 type Offers = store.Table<PlotKey, Offer, store.InMemory, OfferIndexes>
 
-// Nothing changes an offer while a plan is being made.
+// Nothing changes an offer while a plan is being made. A rehearsal is always rolled back.
 claim before market.decide inside turns.take_turn { true }
 claim before Offers.put inside turns.take_turn { true }
-claim before Offers.update inside turns.take_turn { true }
-claim before Offers.remove inside turns.take_turn { true }
+claim before Offers.update inside turns.take_turn, turns.rehearse { true }
+claim before Offers.remove inside turns.take_turn, turns.rehearse { true }
 
 // A reset code is the only way to replace a password, apart from an admin's at startup.
 claim never uses members.set_password except [resets.replace_password, admins.replace_password]

@@ -6,7 +6,7 @@ import server/verbs { Verbs }
 import ./access
 import ./pledges
 import ./replanning
-import ./state { database, PlotId, PlotKey, State, Status }
+import ./state { PlotId, PlotKey, State, Status }
 import ./turns
 
 pub fn add_routes(edit router: http.Router<Text>) {
@@ -18,17 +18,7 @@ pub fn add_routes(edit router: http.Router<Text>) {
 }
 
 fn sign(caller: SignedIn<Text>, request: Request, id: Str, plot: PlotId) -> Response {
-  turns.run(
-    request,
-    caller,
-    (state, now) => sign_own(edit state, caller, (id, plot), now),
-    () => {
-      database.write(request, caller, (state, tx) => {
-        sign_own(edit state, caller, (id, plot), tx.now)
-        http.empty(204)
-      })
-    },
-  )
+  turns.write(request, caller, (state, now) => sign_own(edit state, caller, (id, plot), now))
 }
 
 pub fn sign_own(edit state: State, caller: SignedIn<Text>, key: PlotKey, now: Moment) {

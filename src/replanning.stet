@@ -1,4 +1,4 @@
-// Saves a change together with the new plan that it calls for.
+// Saves a change together with the new plan that it calls for. turns.stet lists a request's steps.
 import error
 import server/http { Request, Response }
 import server/rules
@@ -7,7 +7,7 @@ import ./expiry
 import ./market { Decision }
 import ./pledges
 import ./state { database, State }
-import ./turns { not_yet }
+import ./turns { Readiness }
 
 // Makes `change` and plans the auction again, in one transaction, and responds with 204. From its
 // last day, the auction is ended instead.
@@ -17,18 +17,11 @@ pub fn write(
   id: Str,
   change: pure fn(edit State) fails error.Error,
 ) -> Response {
-  turns.run(
-    request,
-    caller,
-    (state, _) => change(edit state),
-    () => { plan_and_save(request, caller, id, change) },
-  )
+  turns.rehearse(request, caller, (state, _) => change(edit state))
+    else turns.take_turn(() => write_in_turn(request, caller, id, change))
 }
 
-// Every other writer would wait for a plan that was made inside the transaction. So it's made
-// first, on a copy, and made again if something that it depends on has changed in the meantime.
-// During a turn, that only happens if another auction's last day begins.
-fn plan_and_save(
+fn write_in_turn(
   request: Request,
   caller: any saved_state.Author,
   id: Str,
@@ -36,25 +29,18 @@ fn plan_and_save(
 ) -> Response {
   // No plan is made for a request that the store would refuse, or answer as a repeat.
   claim before saved_state.Database.read {
-    last saved_state.Database.write returned response and response.status == not_yet
+    last saved_state.Database.write returned response and turns.was_rolled_back(response)
   }
 
-  var decision: Decision? = none
-  loop {
-    response = database.write(request, caller, (state, tx) => {
+  plan_until_saved(request, id, change, decision => {
+    turns.try_write(request, caller, (state, now) => {
       change(edit state)
 
       // The auction was reopened while this request waited for its turn.
-      if state.is_bidding(id) { return http.empty(204) }
-      if save_plan(edit state, id, tx.now, decision) { return http.empty(204) }
-      tx.rollback()
-      http.empty(not_yet)
+      if state.is_bidding(id) { return :ready }
+      apply_plan(edit state, id, now, decision)
     })
-
-    if response.status != not_yet { return response }
-    now = Clock.now()
-    decision = database.read(request, state => decide_after(state, id, now, change))
-  }
+  })
 }
 
 // Makes the first plan, if the auction is `closing`. The closing has already been accepted, so this
@@ -62,46 +48,58 @@ fn plan_and_save(
 pub fn finish_closing(request: Request, id: Str) {
   claim succeeds or fails error.Error { status: 503, .. }
 
-  _ = turns.take_turn(
-    () => if database.state().is_closing(id) { none } else { some(http.empty(204)) },
-    () => {
-      var decision: Decision? = none
-      while not try_first_plan(id, decision) {
-        now = Clock.now()
-        decision = database.read(request, state => decide_after(state, id, now, _ => {}))
-      }
-
-      http.empty(204)
-    },
-  ) catch e {
+  if not database.state().is_closing(id) { return }
+  turns.take_turn(() => {
+    plan_until_saved(request, id, _ => {}, decision => try_first_plan(id, decision))
+  }) catch e {
     // The server would turn a plain 503 into a 500, since that says that nothing was saved.
     Log.line("a closing was cut short: {e}")
     fail error.outcome_unknown("the plan may not have been saved", :unknown, :app)
   }
 }
 
-fn try_first_plan(id: Str, decision: Decision?) -> Bool {
+// Like `turns.try_write`, this returns none if it was rolled back.
+fn try_first_plan(id: Str, decision: Decision?) -> ()? {
   database.change(rules.no_caller(), (state, tx) => {
     tx.allow_when_full()  // as a change by staff is
-    is_done = not state.is_closing(id) or save_plan(edit state, id, tx.now, decision)
-    if not is_done { tx.rollback() }
-    is_done
+    if state.is_closing(id) and apply_plan(edit state, id, tx.now, decision) is :not_yet {
+      tx.rollback()
+      return none
+    }
+
+    some(())
   })
 }
 
-// From its last day, this ends the auction instead. Returns false if it needs a new decision, and
-// the change then has to be rolled back.
-inline fn save_plan(edit state: State, id: Str, now: Moment, decision: Decision?) -> Bool {
+// Calls `try_save` until it returns something. It gets no decision at first, since it may be
+// refused or need none, and then one for the state as `change` leaves it. During a turn, a decision
+// only goes stale if another auction's last day begins.
+fn plan_until_saved<T: Owned>(
+  request: Request,
+  id: Str,
+  change: pure fn(edit State) fails error.Error,
+  try_save: fn(Decision?) -> T? fails error.Error,
+) -> T {
+  var decision: Decision? = none
+  loop {
+    if try_save(decision) is some(saved) { return saved }
+    now = Clock.now()
+    decision = database.read(request, state => decide_after(state, id, now, change))
+  }
+}
+
+// From its last day, this ends the auction instead. Otherwise it needs a current decision.
+inline fn apply_plan(edit state: State, id: Str, now: Moment, decision: Decision?) -> Readiness {
   if state.auction(id).terms.have_run_out(now) {
     expiry.end(edit state, id)
-    return true
+    return :ready
   }
 
   expiry.free_plots(edit state, id, now)
-  made = decision else return false
-  if not market.carry_out(edit state, id, now, made) { return false }
+  made = decision else return :not_yet
+  if not market.carry_out(edit state, id, now, made) { return :not_yet }
   pledges.bind(edit state, id)
-  true
+  :ready
 }
 
 // Returns none if the change is refused. It's left to the write to say so, since only that knows

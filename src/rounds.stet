@@ -2,7 +2,7 @@
 import error
 import server/http { Request, Response, Staff }
 import server/verbs { Verbs }
-import ./state { Auction, database, PlotKey, State }
+import ./state { Auction, PlotKey, State }
 import ./turns
 
 pub fn add_routes(edit router: http.Router<Text>) {
@@ -10,17 +10,7 @@ pub fn add_routes(edit router: http.Router<Text>) {
 }
 
 fn reopen(staff: Staff<Text>, request: Request, id: Str) -> Response {
-  turns.run(
-    request,
-    staff,
-    (state, now) => start_round(edit state, id, now),
-    () => {
-      database.write(request, staff, (state, tx) => {
-        start_round(edit state, id, tx.now)
-        http.empty(204)
-      })
-    },
-  )
+  turns.write(request, staff, (state, now) => start_round(edit state, id, now))
 }
 
 pub fn start_round(edit state: State, id: Str, now: Moment) {
