@@ -135,7 +135,7 @@ fn all_or_nothing(take state: State) -> State {
   state
 }
 
-test "only a pending offer is settled, and only a withdrawn one reopens" {
+test "only a pending offer is settled, and only a withdrawn one is made again" {
   (earlier, allowed): (Status?, List<Text>) = each(
     (none, ["open"]),
     (:open, ["open", "pledged", "signed", "declined", "lapsed", "withdrawn"]),
