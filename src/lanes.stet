@@ -77,6 +77,8 @@ fn Lanes.open_arcs(self) -> List<Bool> {
 
 // Returns none if the basket can't afford any way between these nodes.
 fn Lanes.cheapest_way(self, basket: Basket, from: Int, to: Int) -> Way? {
+  require 0 <= from < @network.leaving.size
+
   (network, is_open) = (@network.value, @open_arcs())
   var search = graph.Search.new(network.leaving.size)
   var is_settled = List.filled(network.leaving.size, false)
@@ -164,22 +166,22 @@ pub fn Lanes.cheapest_detour(self, basket: Basket, plot: Int) -> Way? {
   @cheapest_way(basket, entry(plot), exit(plot))
 }
 
-// Lets any number of lanes use these pinch points, so that they no longer count as narrow. Returns
-// false, and shares none of them, if nothing would then be left to count as narrow.
-pub fn Lanes.try_to_share(edit self, points: [Int]) -> Bool {
+// Lets any number of lanes use these pinch points, so that they no longer count as narrow.
+pub fn Lanes.share(edit self, points: [Int]) {
   for plot in points { @is_shared[plot] = true }
-  if not @is_shared_throughout() { return true }
-  for plot in points { @is_shared[plot] = false }
-  false
 }
 
-// Whether shared plots lead from forest to forest.
-fn Lanes.is_shared_throughout(self) -> Bool {
+// Whether these pinch points lead from forest to forest, with the plots that are already shared.
+pub fn Lanes.is_strip(self, points: [Int]) -> Bool {
+  var may_cross = copy @is_shared
+  for plot in points { may_cross[plot] = true }
+
   network = @network.value
   var is_reached = List.filled(network.leaving.size, false), due: List<Int> = [@first_forest()]
   while due.pop() is some(node) {
     for arc in network.leaving[node] {
-      if is_reached[arc.to] or not network.is_forward[arc.id] or @is_narrow(arc.id) { continue }
+      if is_reached[arc.to] or not network.is_forward[arc.id] { continue }
+      if @plot_of(arc.id) is some(plot) and not may_cross[plot] { continue }
       is_reached[arc.to] = true
       due.push(arc.to)
     }

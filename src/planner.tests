@@ -178,6 +178,13 @@ test "each of two blocks is widened as if the other weren't there" {
   expect bought(rows, 9) == ".## ### ... .## .00 000"
 }
 
+test "the map at the top of widening.stet is widened in the order that it gives" {
+  rows = [".11", "111", "...", ".11", "111", ".22"]
+  expect bought(rows, 6) == ".11 ### ... .11 ### .22"
+  expect bought(rows, 13) == ".## ### ... .## ### .22"
+  expect bought(rows, 14) == ".## ### ... .## ### .##"
+}
+
 test "all of a block is bought beside a strip, though it's entered through one plot" {
   rows = ["11111111", "........"][..]
     + List.filled(3, ".1111111"[..])
