@@ -89,8 +89,8 @@ pub spec fn pending_total(state: State, id: Text) -> Int {
   offers.sum(offer => if offer.status is :open | :pledged { price_in(offer.amount) } else { 0 })
 }
 
-// Whether this is the stage that the auction's rows call for. The cheapest chain can only give way
-// to several lanes, in an auction whose budget covers the offers and pledges that stand.
+// Whether this is the stage that the auction's rows call for. The cheapest chain is one lane, and
+// can only give way to more, in an auction whose budget covers the offers and pledges that stand.
 pub spec fn is_due(state: State, id: Text, now: Moment, stage: Stage) -> Bool {
   opaque
   money = money_left(state, id)

@@ -5,19 +5,17 @@ part market_lemmas, market_rows
 import server/private_rows { Private }
 import ./award
 import ./land { cost_of, is_chain, is_cheapest_chain, Site }
-import ./planner { Plan }
+import ./planner { Plan, Standing }
 import ./state { Offer, Plot, PlotId, PlotKey, Price, Stage, State, Terms }
 
 // All that a plan depends on. `codes[i]` is the id of the plot that's `land[i]`, and `money` is
-// what the signed contracts leave of the budget. `standing` has the plots that are under offer or
-// pledged, or none of them unless that money covers them all.
-data Market { codes: List<Text>, land: List<Site>, money: Int, standing: List<Int> }
+// what the signed contracts leave of the budget.
+data Market { codes: List<Text>, land: List<Site>, money: Int, standing: Standing }
 
 pub type Decision { market: Market, plan: Plan }
   claim @plan.is_sound(@market.land, @market.money)
   claim @plan.is_cheapest_inside(@market.land)
-  claim @plan.is_cheapest(@market.land, @market.money)
-    or (@market.standing.size > 0 and @plan.width() >= 2)
+  claim @plan.is_cheapest_or_wider(@market.land, @market.money, @market.standing)
 
 // This can take seconds, so call it outside a change.
 pub fn decide(state: State, id: Str, now: Moment) -> Decision {

@@ -16,21 +16,23 @@ fn market_of(state: State, id: Str, now: Moment) -> Market {
   })
 
   (codes, money) = (lots.map(lot => lot.code), money_left(state, id))
-  Market { codes, land, money, standing: standing_plots(state, id, codes, money) }
+  Market { codes, land, money, standing: standing_offers(state, id, codes, money) }
 }
 
-fn standing_plots(state: State, id: Str, codes: [Text], money: Int) -> List<Int> {
-  claim if result.size > 0 { 0 < award.pending_total(state, id) <= money }
+fn standing_offers(state: State, id: Str, codes: [Text], money: Int) -> Standing {
+  claim if result is :covered(_) { 0 < award.pending_total(state, id) <= money }
 
   offers = state.offers.all().under(id).values()
   total = offers.sum(offer => if offer.is_pending() { Int(unseal(offer.amount)) } else { 0 })
+  if total == 0 { return :no_offers }
+  if total > money { return :not_covered }
+
   var plots = List<Int>()
-  if not 0 < total <= money { return plots }
   for plot, code in codes {
     if state.offers.get((id, code)) is some(offer) and offer.is_pending() { plots.push(plot) }
   }
 
-  plots
+  :covered(plots)
 }
 
 // A plot that a corridor may use, and what it would still cost.
@@ -176,7 +178,7 @@ spec fn have_own_codes(lots: [Lot]) -> Bool {
 spec fn Market.describes(self, state: State, id: Text, now: Moment) -> Bool {
   @land.size == @codes.size
     and @money == award.money_left(state, id)
-    and (if @standing.size > 0 { 0 < award.pending_total(state, id) <= @money })
+    and (if @standing is :covered(_) { 0 < award.pending_total(state, id) <= @money })
     and (every code: Text {
       if award.is_usable(state, id, now, code) { @codes.has(code) }
     })

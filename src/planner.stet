@@ -1,4 +1,6 @@
-// Decides which plots to buy: the cheapest chain, and then whatever widens it.
+// Decides which plots to buy. A plan starts from the cheapest chain, or from the lanes of the
+// offers that stand if it would otherwise be narrower than they are. It spends the rest on
+// widening.
 import ./basket { Basket }
 import ./chains
 import ./land { cost_of, is_chain, is_cheapest_chain, Site }
@@ -9,6 +11,9 @@ import ./widening { widen }
 pub data Corridor { chain: List<Int>, bought: List<Int>, width: Int } where width >= 1
 
 pub type Plan = corridor(Corridor) | too_dear(cost: Int) | no_chain
+
+// The auction's open offers and pledges. Their width is only kept if the money covers them all.
+pub type Standing = no_offers | not_covered | covered(plots: List<Int>)
 
 // A corridor has a whole chain, fits the money, and pays for no plot twice.
 pub spec fn Plan.is_sound(self, land: [Site], money: Int) -> Bool {
@@ -50,22 +55,25 @@ pub spec fn Plan.width(self) -> Int {
   if self is :corridor(corridor) { corridor.width } else { 0 }
 }
 
-// `standing` has the plots that are under offer or pledged, if the money covers them all.
-pub fn plan(land: [Site], money: Int, standing: [Int] = []) -> Plan {
+// The cheapest chain only gives way to keep the width of offers that are covered. It's a lane
+// itself, so a plan that's wider has at least two.
+pub spec fn Plan.is_cheapest_or_wider(self, land: [Site], money: Int, standing: Standing) -> Bool {
+  @is_cheapest(land, money) or (standing is :covered(_) and @width() >= 2)
+}
+
+pub fn plan(land: [Site], money: Int, standing: Standing = :no_offers) -> Plan {
   require money >= 0
   claim result.is_sound(land, money)
   claim result.is_cheapest_inside(land)
-  claim result.is_cheapest(land, money) or (standing.size > 0 and result.width() >= 2)
-
-  // The cheapest chain only gives way to a wider corridor.
+  claim result.is_cheapest_or_wider(land, money, standing)
   claim result == plan_afresh(land, money) or result.width() > plan_afresh(land, money).width()
 
   fresh = plan_afresh(land, money)
   :corridor(corridor) = fresh else return fresh
-  if standing.is_empty() { return fresh }
+  :covered(plots) = standing else return fresh
 
   var offered = Basket(land, money)
-  offered.buy(standing)
+  offered.buy(plots)
   standing_width = width(offered)
   if corridor.width >= standing_width { return fresh }
 

@@ -2,7 +2,7 @@ import random
 import ./model { grid }
 
 // Draws the grid with a # for each plot that the plan buys.
-fn bought(rows: [Str], money: Int, standing: [Int] = []) -> Text {
+fn bought(rows: [Str], money: Int, standing: Standing = :no_offers) -> Text {
   :corridor(corridor) = plan(grid(rows), money, standing) else return "nothing"
   var picture = "", plot = 0
   for cell in rows.join(" ").chars {
@@ -109,7 +109,7 @@ fn expect_no_more_widening(land: [Site], corridor: Corridor, left: Int) {
 test "a plan that keeps its width drops a dead end, and spends the rest on widening" {
   rows = ["01.", "036", ".2.", "730", ".1."]
   expect bought(rows, 20) == "0#. 0## .#. 7#0 .1."
-  expect bought(rows, 20, standing: [3, 4, 6, 7, 9]) == "0#. 0## .2. ##0 .1."
+  expect bought(rows, 20, :covered([3, 4, 6, 7, 9])) == "0#. 0## .2. ##0 .1."
 }
 
 test "a plan only differs from a fresh one to keep the standing offers' width" (seed: u64) {
@@ -123,7 +123,8 @@ test "a plan only differs from a fresh one to keep the standing offers' width" (
 
     money = model.price_of(land, model.set_of(standing)) + rng.below(9)
     :corridor(fresh) = plan(land, money) else continue
-    :corridor(corridor) = plan(land, money, standing) else panic("the money covers a chain")
+    :corridor(corridor) =
+      plan(land, money, :covered(standing)) else panic("the money covers a chain")
     (widths, free) = (model.widths(land), model.already_held(land))
     standing_width = widths[free | model.set_of(standing)]
     if fresh.width >= standing_width {
