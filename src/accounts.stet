@@ -1,5 +1,6 @@
 // Signing up, logging in and out, and appointing staff.
 import error
+import unicode
 import server/http { Anyone, NoLimit, Request, Response, SignedIn }
 import server/members
 import server/verbs { HasRole, Verbs }
@@ -26,6 +27,17 @@ fn join(_: Anyone<NoLimit>, request: Request) -> Response {
   // The library takes such a name for an unconfirmed address, so it could never be given a plot.
   error.check(not name.has('@'), "a name can't have an @", code: "bad_name")
   members.sign_up_by_name(request, database)
+}
+
+// Refuses a password that joining would. `hash_password` makes each of those checks but this one.
+pub fn hash_new_password(password: Str, name: Str) -> members.PasswordHash {
+  error.check(
+    unicode.name_key(password) != unicode.name_key(name),
+    "the password can't be the name that you sign in with",
+    code: "bad_password",
+  )
+
+  members.hash_password(password, database)
 }
 
 fn log_in(_: Anyone<NoLimit>, request: Request) -> Response {

@@ -2,7 +2,6 @@
 import error
 import json
 import sha256
-import unicode
 import server/auth
 import server/http { Anyone, NoLimit, Request, Response }
 import server/members
@@ -43,24 +42,13 @@ fn reset(_: Anyone<NoLimit>, request: Request, body: json.Doc) -> Response {
   owner = owner_of(database.state(), code, Clock.now())
   typed = body.at("password").as_text()
     else fail error.bad_request("the password is missing", code: "bad_password")
-  password = hash_as_at_joining(typed, accounts.name_of(database.members(), owner))
+  password = accounts.hash_new_password(typed, accounts.name_of(database.members(), owner))
 
   // The code may have been used or replaced, or have run out, while the password was hashed.
   database.write(request, rules.no_caller(), (state, tx) => {
     replace_password(edit state, edit tx, code, password)
     http.empty(204)
   })
-}
-
-// `hash_password` makes each of joining's checks but this one.
-pub fn hash_as_at_joining(password: Str, name: Str) -> members.PasswordHash {
-  error.check(
-    unicode.name_key(password) != unicode.name_key(name),
-    "the password can't be the name that you sign in with",
-    code: "bad_password",
-  )
-
-  members.hash_password(password, database)
 }
 
 // This also ends all of the member's tokens.

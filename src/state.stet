@@ -141,8 +141,7 @@ pub type State {
   pub offers: store.Table<PlotKey, Offer, store.InMemory, OfferIndexes> = store.Table(),
   pub reset_codes: store.Table<Text, ResetCode, store.InMemory, ResetCodeIndexes> = store.Table(),
 
-  // A hash of each admin's password, by their id. The account library can only compare one in a
-  // request, so this is how a start tells whether ADMIN_PASSWORD has changed.
+  // Each admin's startup hash, by their id. admins.stet says what it's for.
   pub admin_passwords: store.Table<Text, Text> = store.Table(),
 }
 
