@@ -3,7 +3,7 @@ import server/saved_state
 import server/scenarios
 import server/store
 import ./main as server
-import ./scenes { auction_json, log_in, sign_up, valley, with_server }
+import ./scenes { auction_json, closed_valley, log_in, sign_up, valley, with_server }
 
 test "only staff open an auction, and only on sound terms" with scenarios {
   with_server(() => {
@@ -32,8 +32,7 @@ test "a larger budget finishes a corridor that a decline had broken" with scenar
 
 test "a withdrawn offer is made again if a later plan needs it" with scenarios {
   with_server(() => {
-    (auction, ani, _) = valley(40)
-    _ = auction.close()
+    (auction, ani, _) = closed_valley(40)
     _ = auction.settle(ani, "a", "sign")
     _ = auction.settle(ani, "c", "decline")
     expect auction.offers() == "a:signed b:withdrawn c:declined"
@@ -44,8 +43,7 @@ test "a withdrawn offer is made again if a later plan needs it" with scenarios {
 
 test "growers see each auction's terms, newest first, but not its budget" with scenarios {
   with_server(() => {
-    (auction, ani, _) = valley(60)
-    _ = auction.close()
+    (auction, ani, _) = closed_valley(60)
     _ = auction.fund.post("/auctions", auction_json(100, "2050-06-30"))
 
     first = ani.get("/auctions?limit=1")

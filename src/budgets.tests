@@ -6,33 +6,23 @@ import ./scenes { closed_valley, is_refusal, set_clock, TestAuction, valley, wit
 const one_lane = "a:open b:open c:open"
 const two_lanes = "a:open b:open c:open d:open e:open f:open"
 
-// The valley as an ordinary auction that has just closed.
-fn ordinary_valley(
-  budget: Int,
-  uncut_until: Str = "2040-01-01",
-) -> (TestAuction, TestClient, TestClient) {
-  (auction, ani, budi) = valley(budget, uncut_until)
-  expect auction.close().status() == 204
-  (auction, ani, budi)
-}
-
 test "more money widens an awarded corridor" with scenarios {
   with_server(() => {
-    auction = ordinary_valley(40).0
+    auction = closed_valley(40).0
     expect auction.offers() == one_lane and auction.set_budget(96).status() == 204
     power_loss()
     start([])
-    expect auction.offers() == two_lanes and auction.standing() == "awarded 96"
+    expect auction.offers() == two_lanes and auction.stage_and_total() == "awarded 96"
     expect auction.corridor().int_at("budget") == 96 and auction.corridor().int_at("width") == 2
   })
 }
 
 test "less money narrows a corridor, and a later budget brings the offers back" with scenarios {
   with_server(() => {
-    (auction, _, budi) = ordinary_valley(96)
+    (auction, _, budi) = closed_valley(96)
     expect auction.offers() == two_lanes and auction.set_budget(40).status() == 204
     expect auction.offers() == "{one_lane} d:withdrawn e:withdrawn f:withdrawn"
-    expect auction.standing() == "awarded 33" and auction.corridor().int_at("width") == 1
+    expect auction.stage_and_total() == "awarded 33" and auction.corridor().int_at("width") == 1
     expect is_refusal(auction.settle(budi, "d", "sign"), 409, "not_open")
 
     expect auction.set_budget(96).status() == 204
@@ -45,26 +35,29 @@ test "less money narrows a corridor, and a later budget brings the offers back" 
 
 test "a budget that's too small for any chain withdraws every offer" with scenarios {
   with_server(() => {
-    auction = ordinary_valley(40).0
+    auction = closed_valley(40).0
     for (budget, shortfall) in [(30, 3), (25, 8), (0, 33)] {
-      expect auction.set_budget(budget).status() == 204 and auction.standing() == "over_budget 0"
+      expect auction.set_budget(budget).status() == 204
+        and auction.stage_and_total() == "over_budget 0"
       expect auction.corridor().int_at("shortfall") == shortfall
       expect auction.offers() == "a:withdrawn b:withdrawn c:withdrawn"
     }
 
     expect auction.set_budget(33).status() == 204
-    expect auction.standing() == "awarded 33" and auction.offers() == one_lane
+    expect auction.stage_and_total() == "awarded 33" and auction.offers() == one_lane
   })
 }
 
 test "no budget brings back a plot that was declined or lapsed" with scenarios {
   with_server(() => {
-    (auction, ani, _) = ordinary_valley(40)
+    (auction, ani, _) = closed_valley(40)
     (client, verb, status) = each((ani, "decline", "declined"), (auction.fund, "lapse", "lapsed"))
     expect auction.settle(client, "b", verb).status() == 204
-    expect auction.standing() == "over_budget 0" and auction.corridor().int_at("shortfall") == 23
+    expect auction.stage_and_total() == "over_budget 0"
+      and auction.corridor().int_at("shortfall") == 23
     for budget in [63, 200] {
-      expect auction.set_budget(budget).status() == 204 and auction.standing() == "awarded 63"
+      expect auction.set_budget(budget).status() == 204
+        and auction.stage_and_total() == "awarded 63"
       expect auction.offers() == "a:withdrawn b:{status} c:withdrawn d:open e:open f:open"
     }
   })
@@ -73,7 +66,7 @@ test "no budget brings back a plot that was declined or lapsed" with scenarios {
 test "a new budget keeps the pledges that its plan uses, and a secured corridor stays so"
     with scenarios {
   with_server(() => {
-    (auction, ani, budi) = closed_valley(96)
+    (auction, ani, budi) = closed_valley(96, all_or_nothing: true)
     auction.sign(ani, ["a", "b"])
     auction.sign(budi, ["d"])
     expect auction.set_budget(40).status() == 204
@@ -90,7 +83,7 @@ test "a new budget keeps the pledges that its plan uses, and a secured corridor 
 
 test "only staff set a budget, and not below zero" with scenarios {
   with_server(() => {
-    (auction, ani, _) = ordinary_valley(40)
+    (auction, ani, _) = closed_valley(40)
     expect anonymous().put("{auction.path}/budget", `{"budget":96}`).status() == 401
     expect ani.put("{auction.path}/budget", `{"budget":96}`).status() == 403
     expect auction.set_budget(-1).status() == 400
@@ -101,9 +94,9 @@ test "only staff set a budget, and not below zero" with scenarios {
 
 test "from the last day, a new budget ends an awarded auction" with scenarios {
   with_server(() => {
-    auction = ordinary_valley(40, "2027-03-02").0  // Today is 1 March.
+    auction = closed_valley(40, "2027-03-02").0  // Today is 1 March.
     set_clock("2027-03-02T00:00:00Z")
-    expect auction.set_budget(96).status() == 204 and auction.standing() == "expired 0"
+    expect auction.set_budget(96).status() == 204 and auction.stage_and_total() == "expired 0"
     expect auction.offers() == "a:withdrawn b:withdrawn c:withdrawn"
     expect auction.corridor().int_at("budget") == 96
   })
@@ -111,7 +104,7 @@ test "from the last day, a new budget ends an awarded auction" with scenarios {
 
 test "a budget can be cut to the signed contracts, but not below them" with scenarios {
   with_server(() => {
-    (auction, ani, _) = ordinary_valley(40, "2027-03-02")
+    (auction, ani, _) = closed_valley(40, "2027-03-02")
     auction.sign(ani, ["a", "b"])
     is_late = each(false, true)
     if is_late { set_clock("2027-03-02T00:00:00Z") }
@@ -124,16 +117,16 @@ test "a budget can be cut to the signed contracts, but not below them" with scen
 
       expect auction.set_budget(21).status() == 204
       expect auction.offers() == "a:signed b:signed c:withdrawn"
-      expect auction.standing() == if is_late { "expired 21" } else { "over_budget 21" }
+      expect auction.stage_and_total() == if is_late { "expired 21" } else { "over_budget 21" }
     }
   })
 }
 
 test "a cut may withdraw every pledge, but can't undo a secured corridor" with scenarios {
   with_server(() => {
-    (auction, ani, _) = closed_valley(40)
+    (auction, ani, _) = closed_valley(40, all_or_nothing: true)
     auction.sign(ani, ["a", "b"])
-    expect auction.set_budget(0).status() == 204 and auction.standing() == "over_budget 0"
+    expect auction.set_budget(0).status() == 204 and auction.stage_and_total() == "over_budget 0"
     expect auction.set_budget(40).status() == 204 and auction.offers() == one_lane
 
     auction.sign(ani, ["a", "b", "c"])
@@ -154,7 +147,7 @@ test "the same budget plans again, and finds a plot that another auction's cut h
 
     expect rival.set_budget(4).status() == 204 and auction.set_budget(70).status() == 204
     expect auction.offers() == "{one_lane} d:withdrawn e:withdrawn f:withdrawn"
-    expect rival.set_budget(50).status() == 204 and rival.standing() == "no_chain 0"
+    expect rival.set_budget(50).status() == 204 and rival.stage_and_total() == "no_chain 0"
   })
 }
 
@@ -166,18 +159,18 @@ test "a budget that races the closing is planned with, and neither is refused" w
     }))
 
     expect statuses == [204, 204]
-    expect auction.standing() == "awarded 33" and auction.corridor().int_at("budget") == 40
+    expect auction.stage_and_total() == "awarded 33" and auction.corridor().int_at("budget") == 40
   })
 }
 
 // The budget, the stage, what's committed and the offers, as in "40 awarded 10 a:open".
 fn summary(auction: TestAuction) -> Text {
-  "{auction.corridor().int_at("budget")} {auction.standing()} {auction.offers()}"
+  "{auction.corridor().int_at("budget")} {auction.stage_and_total()} {auction.offers()}"
 }
 
 test "of two budgets at once, the one that's kept has its own plan" with scenarios {
   with_server(() => {
-    auction = ordinary_valley(40).0
+    auction = closed_valley(40).0
     statuses =
       simulate(only: [], () => tasks.map_index(2, at => auction.set_budget([30, 96][at]).status()))
     expect statuses == [204, 204]
@@ -189,8 +182,7 @@ test "of two budgets at once, the one that's kept has its own plan" with scenari
 test "if a cut races a signature that it can't cover, one of them is refused" with scenarios {
   with_server(() => {
     all_or_nothing = each(false, true)
-    (auction, ani, _) = valley(40, all_or_nothing: all_or_nothing)
-    _ = auction.close()
+    (auction, ani, _) = closed_valley(40, all_or_nothing: all_or_nothing)
     auction.sign(ani, ["a", "b"])
     statuses = simulate(only: [], () => tasks.map_index(2, task => {
       if task == 0 { auction.settle(ani, "c", "sign") } else { auction.set_budget(32) }
@@ -210,7 +202,7 @@ test "if a cut races a signature that it can't cover, one of them is refused" wi
 
 test "whatever fails, a new budget and its plan are saved together" with scenarios {
   with_server(() => {
-    auction = ordinary_valley(83).0
+    auction = closed_valley(83).0
     (budget, planned) = each(
       (96, "96 awarded 96 {two_lanes}"),
       (40, "40 awarded 33 {one_lane} d:withdrawn e:withdrawn"),

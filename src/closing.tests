@@ -1,6 +1,8 @@
 import tasks
 import server/scenarios
-import ./scenes { drawn_auction, open_auction, sign_up, survey_json, valley, with_server }
+import ./scenes {
+  closed_valley, drawn_auction, open_auction, sign_up, survey_json, valley, with_server,
+}
 
 test "closing offers the cheapest chain what its growers asked" with scenarios {
   with_server(() => {
@@ -22,8 +24,7 @@ test "spare money widens the corridor" with scenarios {
       (96, 2, "a:open b:open c:open d:open e:open f:open"),
     )
 
-    auction = valley(budget).0
-    _ = auction.close()
+    auction = closed_valley(budget).0
     expect auction.offers() == offers and auction.corridor().int_at("width") == width
   })
 }
@@ -34,7 +35,7 @@ test "beside a strip, spare money widens the next narrowest part" with scenarios
       drawn_auction(["a:1 b:1 c:1", ". . .", ". d:2 e:2", "f:1 g:1 h:1", ". i:3 j:3"], 1_000).0
     _ = auction.close()
     expect auction.offers().count(":open") == 10
-    expect auction.standing() == "awarded 16" and auction.width() == 2
+    expect auction.stage_and_total() == "awarded 16" and auction.width() == 2
   })
 }
 
@@ -50,15 +51,14 @@ test "the last money goes to the narrowest part that it can widen" with scenario
 
     auction = drawn_auction(rows, 54).0
     _ = auction.close()
-    expect auction.standing() == "awarded 54" and auction.offers().count(":open") == 27
+    expect auction.stage_and_total() == "awarded 54" and auction.offers().count(":open") == 27
     expect auction.offers().ends_with("d7:open p:open q:open r:open")
   })
 }
 
 test "no offer is made if the budget is a rupiah short" with scenarios {
   with_server(() => {
-    auction = valley(32).0
-    _ = auction.close()
+    auction = closed_valley(32).0
     corridor = auction.corridor()
     expect corridor.text_at("stage") == "over_budget" and corridor.int_at("shortfall") == 1
     expect auction.offers() == "" and not corridor.contains("secured")
@@ -67,8 +67,7 @@ test "no offer is made if the budget is a rupiah short" with scenarios {
 
 test "closing is final" with scenarios {
   with_server(() => {
-    (auction, ani, _) = valley(60)
-    _ = auction.close()
+    (auction, ani, _) = closed_valley(60)
     refusals = [
       auction.close(),
       auction.bid(ani, "a", 50),
@@ -179,7 +178,7 @@ test "a closing is carried out or changes nothing, whatever becomes of its sende
       },
     )
 
-    outcome = (reply.status(), auction.standing(), auction.bid(ani, "a", 15).status())
+    outcome = (reply.status(), auction.stage_and_total(), auction.bid(ani, "a", 15).status())
     expect outcome == (204, "awarded 33", 409) or outcome == (refusal, "bidding 0", 204)
   })
 }
@@ -198,13 +197,13 @@ test "a closing whose plan can't be saved gets 503, and any closing then finishe
       simulate(except: [:task_panic], () => keyed.post("{auction.path}/close", ""))
     }
 
-    if auction.standing() != "closing 0" { return }
+    if auction.stage_and_total() != "closing 0" { return }
 
     if reply.end is :status(status) {
       expect status == if is_killed { 500 } else { 503 }
     }
 
     expect each(keyed, auction.fund).post("{auction.path}/close", "").status() == 204
-    expect auction.standing() == "awarded 33"
+    expect auction.stage_and_total() == "awarded 33"
   })
 }

@@ -1,5 +1,5 @@
 import server/scenarios
-import ./scenes { open_auction, sign_up, valley, with_server }
+import ./scenes { closed_valley, open_auction, sign_up, with_server }
 
 test "a grower names, changes and withdraws a price, which staff don't see" with scenarios {
   with_server(() => {
@@ -50,8 +50,7 @@ test "a bid outlasts a correction, but not a change of grower or the plot's remo
 
 test "a grower's pages have each of their plots once, with its own price and offer" with scenarios {
   with_server(() => {
-    (auction, _, budi) = valley(96)
-    _ = auction.close()
+    (auction, _, budi) = closed_valley(96)
     _ = auction.settle(budi, "f", "sign")
 
     first = budi.get("/my/plots?limit=2")

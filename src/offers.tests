@@ -1,11 +1,10 @@
 import tasks
 import server/scenarios { day, power_loss, start, wait }
-import ./scenes { open_auction, sign_up, valley, with_server }
+import ./scenes { closed_valley, open_auction, sign_up, valley, with_server }
 
 test "a decline reroutes through the contracts that are signed" with scenarios {
   with_server(() => {
-    (auction, ani, budi) = valley(70)
-    _ = auction.close()
+    (auction, ani, budi) = closed_valley(70)
     for plot in ["a", "b"] { expect auction.settle(ani, plot, "sign").status() == 204 }
     expect auction.settle(ani, "c", "decline").status() == 204
 
@@ -21,8 +20,7 @@ test "a decline reroutes through the contracts that are signed" with scenarios {
 
 test "when no corridor is left, contracts stand and other offers are withdrawn" with scenarios {
   with_server(() => {
-    (auction, ani, _) = valley(60)
-    _ = auction.close()
+    (auction, ani, _) = closed_valley(60)
     _ = auction.settle(ani, "a", "sign")
     _ = auction.settle(ani, "b", "decline")
     expect auction.offers() == "a:signed b:declined c:withdrawn"
@@ -33,8 +31,7 @@ test "when no corridor is left, contracts stand and other offers are withdrawn" 
 
 test "an offer is answered once, and only by its grower" with scenarios {
   with_server(() => {
-    (auction, ani, budi) = valley(60)
-    _ = auction.close()
+    (auction, ani, budi) = closed_valley(60)
     verb = each("sign", "decline")
     for other in [budi, auction.fund] { expect auction.settle(other, "a", verb).status() == 404 }
     expect auction.settle(budi, "d", verb).status() == 404
@@ -47,8 +44,7 @@ test "an offer is answered once, and only by its grower" with scenarios {
 
 test "staff let an unanswered offer lapse" with scenarios {
   with_server(() => {
-    (auction, _, budi) = valley(70)
-    _ = auction.close()
+    (auction, _, budi) = closed_valley(70)
     expect auction.settle(budi, "b", "lapse").status() == 403
     expect auction.settle(auction.fund, "b", "lapse").status() == 204
     expect auction.offers() == "a:withdrawn b:lapsed c:withdrawn d:open e:open f:open"
@@ -57,8 +53,7 @@ test "staff let an unanswered offer lapse" with scenarios {
 
 test "a signature that races a decline is either kept or refused" with scenarios {
   with_server(() => {
-    (auction, ani, _) = valley(70)
-    _ = auction.close()
+    (auction, ani, _) = closed_valley(70)
     answers = [("b", "decline"), ("a", "sign")]
     statuses = simulate(only: [], () => {
       tasks.map_index(2, at => auction.settle(ani, answers[at].0, answers[at].1).status())
@@ -76,8 +71,7 @@ test "a signature that races a decline is either kept or refused" with scenarios
 
 test "two growers decline at once" with scenarios {
   with_server(() => {
-    (auction, ani, budi) = valley(96)
-    _ = auction.close()
+    (auction, ani, budi) = closed_valley(96)
     answers = [(ani, "b"), (budi, "e")]
     statuses = simulate(only: [], () => {
       tasks.map_index(2, at => auction.settle(answers[at].0, answers[at].1, "decline").status())
@@ -104,8 +98,7 @@ test "of two auctions that close at once, only one offers for a plot" with scena
 
 test "whatever fails, a decline and its new route are saved together" with scenarios {
   with_server(() => {
-    (auction, ani, _) = valley(70)
-    _ = auction.close()
+    (auction, ani, _) = closed_valley(70)
     retrying = ani.with_header("idempotency-key", "decline")
     reply = simulate(() => auction.settle(retrying, "b", "decline"))
 

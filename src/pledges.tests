@@ -4,10 +4,10 @@ import ./scenes { closed_valley, is_refusal, open_auction, set_clock, valley, wi
 
 test "pledges become contracts together, with the chain's last signature" with scenarios {
   with_server(() => {
-    (auction, ani, _) = closed_valley(40)
+    (auction, ani, _) = closed_valley(40, all_or_nothing: true)
     auction.sign(ani, ["a", "b"])
     expect auction.offers() == "a:pledged b:pledged c:open"
-    expect auction.standing() == "awarded 33" and not auction.is_secured()
+    expect auction.stage_and_total() == "awarded 33" and not auction.is_secured()
     for at in 0..2 {
       expect auction.corridor().int_at("offers.{at}.amount") == 10 + at
       offer = ani.get("/my/plots").json_at("plots.{at}.offer")
@@ -28,16 +28,15 @@ test "pledges become contracts together, with the chain's last signature" with s
 test "a decline that leaves no corridor frees the pledges, but not an ordinary auction's contracts"
     with scenarios {
   with_server(() => {
-    (all_or_nothing, offers, standing, shortfall) = each(
+    (all_or_nothing, offers, stage_and_total, shortfall) = each(
       (true, "a:withdrawn b:declined c:withdrawn", "over_budget 0", 23),
       (false, "a:signed b:declined c:signed", "over_budget 22", 45),
     )
 
-    (auction, ani, _) = valley(40, all_or_nothing: all_or_nothing)
-    _ = auction.close()
+    (auction, ani, _) = closed_valley(40, all_or_nothing: all_or_nothing)
     auction.sign(ani, ["a", "c"])
     auction.decline(ani, "b")
-    expect auction.offers() == offers and auction.standing() == standing
+    expect auction.offers() == offers and auction.stage_and_total() == stage_and_total
     expect auction.corridor().int_at("shortfall") == shortfall
   })
 }
@@ -45,7 +44,7 @@ test "a decline that leaves no corridor frees the pledges, but not an ordinary a
 test "a new plan whose chain is pledged binds it, and withdraws what it doesn't use"
     with scenarios {
   with_server(() => {
-    (auction, ani, budi) = closed_valley(96)
+    (auction, ani, budi) = closed_valley(96, all_or_nothing: true)
     auction.sign(ani, ["a"])
     auction.sign(budi, ["d", "e", "f"])
     expect auction.offers() == "a:pledged b:open c:open d:pledged e:pledged f:pledged"
@@ -54,13 +53,13 @@ test "a new plan whose chain is pledged binds it, and withdraws what it doesn't 
     expect auction.settle(auction.fund, "b", "lapse").status() == 204
     expect auction.offers() == "a:withdrawn b:lapsed c:withdrawn d:signed e:signed f:signed"
     expect auction.corridor().json_at("chain") == `["d","e","f"]`
-    expect auction.standing() == "awarded 63" and auction.is_secured()
+    expect auction.stage_and_total() == "awarded 63" and auction.is_secured()
   })
 }
 
 test "pledges that widen the chain bind with it, and later signatures bind at once" with scenarios {
   with_server(() => {
-    (auction, ani, budi) = closed_valley(96)
+    (auction, ani, budi) = closed_valley(96, all_or_nothing: true)
     auction.sign(budi, ["d"])
     auction.sign(ani, ["a", "b", "c"])
     expect auction.offers() == "a:signed b:signed c:signed d:signed e:open f:open"
@@ -68,14 +67,14 @@ test "pledges that widen the chain bind with it, and later signatures bind at on
     auction.sign(budi, ["e"])
     expect auction.offers() == "a:signed b:signed c:signed d:signed e:signed f:open"
     auction.decline(budi, "f")
-    expect auction.standing() == "awarded 74" and auction.is_secured()
+    expect auction.stage_and_total() == "awarded 74" and auction.is_secured()
   })
 }
 
 test "a pledge outlasts a plan that uses it, and needs a new signature after one that doesn't"
     with scenarios {
   with_server(() => {
-    (auction, ani, budi) = closed_valley(70)
+    (auction, ani, budi) = closed_valley(70, all_or_nothing: true)
     auction.sign(ani, ["a", "b"])
     auction.decline(ani, "c")
     expect auction.offers() == "a:withdrawn b:withdrawn c:declined d:open e:open f:open"
@@ -84,30 +83,32 @@ test "a pledge outlasts a plan that uses it, and needs a new signature after one
     auction.decline(budi, "d")
     expect auction.offers() == "a:open b:open c:declined d:declined e:pledged f:open"
     expect auction.corridor().json_at("chain") == `["a","b","e","f"]`
-    expect auction.standing() == "awarded 64"
+    expect auction.stage_and_total() == "awarded 64"
 
     auction.decline(budi, "e")
     expect auction.offers()
       == "a:withdrawn b:withdrawn c:declined d:declined e:declined f:withdrawn"
-    expect auction.standing() == "no_chain 0"
+    expect auction.stage_and_total() == "no_chain 0"
   })
 }
 
 test "a pledge keeps its plot from other auctions until its last day, and then never binds"
     with scenarios {
   with_server(() => {
-    (auction, ani, _) = closed_valley(40, "2027-03-02")  // Today is 1 March.
+    (auction, ani, _) = closed_valley(40, "2027-03-02", all_or_nothing: true)  // Today is 1 March.
     auction.sign(ani, ["a", "b"])
     other = open_auction(50)
     other.enter("a", "ani", [], ["first", "second"])
     _ = other.bid(ani, "a", 5)
-    expect other.close().status() == 204 and other.standing() == "no_chain 0"
+    expect other.close().status() == 204 and other.stage_and_total() == "no_chain 0"
 
     set_clock("2027-03-02T00:00:00Z")
     expect is_refusal(auction.settle(ani, "c", "sign"), 409, "expired")
     expect other.set_budget(50).status() == 204
-    expect other.standing() == "awarded 5" and other.offers() == "a:open" and not other.is_secured()
-    expect auction.standing() == "expired 0"
+    expect other.stage_and_total() == "awarded 5"
+      and other.offers() == "a:open"
+      and not other.is_secured()
+    expect auction.stage_and_total() == "expired 0"
     expect auction.offers() == "a:withdrawn b:withdrawn c:withdrawn"
     expect is_refusal(auction.reopen(), 409, "cannot_reopen")
 
@@ -118,11 +119,11 @@ test "a pledge keeps its plot from other auctions until its last day, and then n
 
 test "from the last day, a lapse binds no pledged chain" with scenarios {
   with_server(() => {
-    (auction, _, budi) = closed_valley(96, "2027-03-02")
+    (auction, _, budi) = closed_valley(96, "2027-03-02", all_or_nothing: true)
     auction.sign(budi, ["d", "e", "f"])
     set_clock("2027-03-02T00:00:00Z")
     expect auction.settle(auction.fund, "b", "lapse").status() == 204
-    expect auction.standing() == "expired 0"
+    expect auction.stage_and_total() == "expired 0"
   })
 }
 
@@ -145,7 +146,7 @@ test "another auction's contract stands in for a pledge" with scenarios {
 
 test "a chain's last two signatures bind it, though they come at once" with scenarios {
   with_server(() => {
-    (auction, ani, _) = closed_valley(40)
+    (auction, ani, _) = closed_valley(40, all_or_nothing: true)
     auction.sign(ani, ["a"])
     statuses = simulate(only: [], () => {
       tasks.map_index(2, at => auction.settle(ani, ["b", "c"][at], "sign").status())
@@ -158,7 +159,7 @@ test "a chain's last two signatures bind it, though they come at once" with scen
 test "if the last signature races the decline of a pledge, all of the chain binds or none"
     with scenarios {
   with_server(() => {
-    (auction, ani, _) = closed_valley(40)
+    (auction, ani, _) = closed_valley(40, all_or_nothing: true)
     auction.sign(ani, ["a", "b"])
     answers = [("c", "sign"), ("a", "decline")]
     statuses = simulate(only: [], () => {
@@ -174,7 +175,7 @@ test "if the last signature races the decline of a pledge, all of the chain bind
 test "whatever fails, pledges bind together with the signature or plan that secures them"
     with scenarios {
   with_server(() => {
-    (auction, ani, budi) = closed_valley(96)
+    (auction, ani, budi) = closed_valley(96, all_or_nothing: true)
     auction.sign(ani, ["a", "c"])
     auction.sign(budi, ["d", "e", "f"])
     (verb, bound) = each(

@@ -1,6 +1,8 @@
 import tasks
 import server/scenarios
-import ./scenes { is_refusal, open_auction, set_clock, sign_up, survey_json, valley, with_server }
+import ./scenes {
+  closed_valley, is_refusal, open_auction, set_clock, sign_up, survey_json, with_server,
+}
 
 test "staff enter, correct and remove a plot" with scenarios {
   with_server(() => {
@@ -37,8 +39,7 @@ test "a plot that makes no sense is refused" with scenarios {
 
 test "an id that another auction has for another grower is refused" with scenarios {
   with_server(() => {
-    ((first, ani, _), _) = (valley(40), sign_up("cici"))
-    _ = first.close()
+    ((first, ani, _), _) = (closed_valley(40), sign_up("cici"))
     first.sign(ani, ["a", "b", "c"])
 
     (second, as_cicis) = (open_auction(40, "2039-01-01"), survey_json("cici", []))
@@ -59,8 +60,7 @@ test "an id that another auction has for another grower is refused" with scenari
 
 test "an id is free for another grower from its auction's last day" with scenarios {
   with_server(() => {
-    ((first, ani, _), _) = (valley(40, "2027-03-02"), sign_up("cici"))  // Today is 1 March.
-    _ = first.close()
+    ((first, ani, _), _) = (closed_valley(40, "2027-03-02"), sign_up("cici"))  // Today is 1 March.
     first.sign(ani, ["a", "b", "c"])
 
     second = open_auction(40, "2039-01-01")

@@ -85,13 +85,13 @@ test "a budget that covers the standing offers keeps their width" with scenarios
     for budget in [104, 101] {
       expect auction.set_budget(budget).status() == 204
       expect auction.offers() == "a:signed b:open c:open e:open f:open g:signed"
-      expect auction.standing() == "awarded 101" and auction.width() == 2
+      expect auction.stage_and_total() == "awarded 101" and auction.width() == 2
       expect auction.corridor().json_at("chain") == `["a","b","c"]`
     }
 
     expect auction.set_budget(100).status() == 204
     expect auction.offers() == "a:signed b:open c:open d:open e:withdrawn f:open g:signed"
-    expect auction.standing() == "awarded 85" and auction.width() == 1
+    expect auction.stage_and_total() == "awarded 85" and auction.width() == 1
   })
 }
 
@@ -101,13 +101,13 @@ test "a decline or a lapse keeps the width of the offers that still stand" with 
     auction.enter("h", "ani", [], ["first", "second"])
     _ = auction.bid(ani, "h", 1)
     _ = auction.close()
-    expect auction.standing() == "awarded 102" and auction.width() == 3
+    expect auction.stage_and_total() == "awarded 102" and auction.width() == 3
 
     auction.sign(ani, ["a", "g"])
     (client, verb, status) = each((ani, "decline", "declined"), (auction.fund, "lapse", "lapsed"))
     expect auction.settle(client, "h", verb).status() == 204
     expect auction.offers() == "a:signed b:open c:open e:open f:open g:signed h:{status}"
-    expect auction.standing() == "awarded 101" and auction.width() == 2
+    expect auction.stage_and_total() == "awarded 101" and auction.width() == 2
   })
 }
 
@@ -121,7 +121,7 @@ test "a secured auction keeps the width of the offers that widen it" with scenar
 
     expect auction.set_budget(105).status() == 204
     expect auction.offers() == "a:signed b:open c:open e:open f:open g:signed h:signed"
-    expect auction.standing() == "awarded 102" and auction.width() == 3
+    expect auction.stage_and_total() == "awarded 102" and auction.width() == 3
     expect auction.is_secured() and auction.corridor().json_at("chain") == `["h"]`
   })
 }
@@ -130,13 +130,13 @@ test "a plan that keeps its width withdraws the rest of a broken lane" with scen
   with_server(() => {
     (auction, ani) = drawn_auction(crossing[..] + [". . .", "h:1 i:1 j:1"], 104)
     _ = auction.close()
-    expect auction.standing() == "awarded 104" and auction.width() == 3
+    expect auction.stage_and_total() == "awarded 104" and auction.width() == 3
 
     auction.sign(ani, ["a", "g"])
     auction.decline(ani, "i")
     expect auction.offers()
       == "a:signed b:open c:open e:open f:open g:signed h:withdrawn i:declined j:withdrawn"
-    expect auction.standing() == "awarded 101" and auction.width() == 2
+    expect auction.stage_and_total() == "awarded 101" and auction.width() == 2
   })
 }
 
@@ -150,7 +150,7 @@ test "more money doesn't trade two lanes for a cheaper chain" with scenarios {
     auction.sign(ani, ["a", "c", "j", "k", "l"])
     expect auction.set_budget(66).status() == 204
     expect auction.offers() == "a:signed b:open c:signed d:open i:open j:signed k:signed l:signed"
-    expect auction.standing() == "awarded 63" and auction.width() == 2
+    expect auction.stage_and_total() == "awarded 63" and auction.width() == 2
   })
 }
 
@@ -181,7 +181,7 @@ test "a request that's refused changes nothing, whenever its sender loses the ri
     before = all_of(auction)
     (reply, _) = simulate(only: [], () => tasks.all(() => request.send(), () => mishap.send()))
     if reply.status() == 204 {
-      expect auction.standing() == "awarded 63"
+      expect auction.stage_and_total() == "awarded 63"
     } else {
       expect reply.status() is 401 | 403 | 409 and all_of(auction) == before
     }

@@ -4,15 +4,14 @@ import server/scenarios {
   anonymous, checkpoint, count_writes_containing, power_loss, Reply, start, wait,
 }
 import ./scenes {
-  code_for, is_refusal, log_in, send_reset, sign_up, try_password, valley, with_server,
+  closed_valley, code_for, is_refusal, log_in, send_reset, sign_up, try_password, with_server,
 }
 
 const new_password = "a brand new password"
 
 test "a grower who forgot their password gets back in, and signs" with scenarios {
   with_server(() => {
-    (auction, ani, _) = valley(60)
-    _ = auction.close()
+    (auction, ani, _) = closed_valley(60)
     (ani_elsewhere, code) = (log_in("ani"), code_for("ani"))
     plots = ani.get("/my/plots")
     expect plots.status() == 200 and try_password("ani", "ani password").status() == 200

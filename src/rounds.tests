@@ -15,7 +15,7 @@ fn prices(grower: TestClient) -> Text {
 test "a further round drops the declined bids, and finds a corridor through a new plot"
     with scenarios {
   with_server(() => {
-    (auction, ani, budi) = closed_valley(70)
+    (auction, ani, budi) = closed_valley(70, all_or_nothing: true)
     auction.sign(ani, ["a", "b"])
     auction.decline(ani, "c")
     auction.sign(budi, ["e"])
@@ -37,7 +37,8 @@ test "a further round drops the declined bids, and finds a corridor through a ne
     expect auction.close().status() == 204
     corridor = auction.corridor()
     expect corridor.json_at("chain") == `["a","b","g"]` and corridor.int_at("offers.2.amount") == 14
-    expect auction.offers() == "a:open b:open c:open g:open" and auction.standing() == "awarded 44"
+    expect auction.offers() == "a:open b:open c:open g:open"
+      and auction.stage_and_total() == "awarded 44"
     expect is_refusal(auction.reopen(), 409, "cannot_reopen")
 
     auction.sign(ani, ["a", "b"])
@@ -49,8 +50,7 @@ test "a further round drops the declined bids, and finds a corridor through a ne
 test "only an all-or-nothing auction is reopened, and only before its last day" with scenarios {
   with_server(() => {
     all_or_nothing = each(true, false)
-    (auction, ani, _) = valley(40, "2027-03-02", all_or_nothing)
-    _ = auction.close()
+    (auction, ani, _) = closed_valley(40, "2027-03-02", all_or_nothing)
     auction.sign(ani, ["a", "c"])
     auction.decline(ani, "b")
     is_late = each(true, false)
@@ -68,7 +68,7 @@ test "only an all-or-nothing auction is reopened, and only before its last day" 
 
 test "each round has its own budget, prices and signatures" with scenarios {
   with_server(() => {
-    (auction, ani, _) = closed_valley(50)
+    (auction, ani, _) = closed_valley(50, all_or_nothing: true)
     for round in 1..=3 {
       auction.sign(ani, ["a", "c"])
       expect auction.settle(auction.fund, "b", "lapse").status() == 204
@@ -79,14 +79,14 @@ test "each round has its own budget, prices and signatures" with scenarios {
       for plot in ["a", "b"] { expect auction.bid(ani, plot, 10 + round).status() == 204 }
       expect auction.close().status() == 204
       expect auction.offers() == "a:open b:open c:open"
-      expect auction.standing() == "awarded {32 + 2 * round}"
+      expect auction.stage_and_total() == "awarded {32 + 2 * round}"
     }
   })
 }
 
 test "a plot's new grower sees nothing of the last round's price or offer" with scenarios {
   with_server(() => {
-    (auction, ani, budi) = closed_valley(40)
+    (auction, ani, budi) = closed_valley(40, all_or_nothing: true)
     auction.sign(ani, ["a"])
     auction.decline(ani, "b")
     _ = auction.reopen()
@@ -97,7 +97,7 @@ test "a plot's new grower sees nothing of the last round's price or offer" with 
 
 // Ani has declined b, and the next chain costs 63.
 fn over_budget() -> (TestAuction, TestClient) {
-  (auction, ani, _) = closed_valley(40)
+  (auction, ani, _) = closed_valley(40, all_or_nothing: true)
   auction.decline(ani, "b")
   (auction, ani)
 }
@@ -110,7 +110,7 @@ test "a budget that races a reopening doesn't close the new round" with scenario
     }))
 
     // If the budget comes first, a cut leaves no corridor, and a rise finds a corridor.
-    outcome = (statuses, auction.standing(), auction.corridor().int_at("budget"))
+    outcome = (statuses, auction.stage_and_total(), auction.corridor().int_at("budget"))
     expect outcome == ([204, 204], "bidding 0", budget)
       or (budget == 70 and outcome == ([409, 204], "awarded 63", 70))
   })
@@ -122,16 +122,16 @@ test "whatever fails, a reopening is saved whole or not at all" with scenarios {
     fund = auction.fund.with_header("idempotency-key", "reopen")
     reply = simulate(() => fund.post("{auction.path}/reopen", ""))
 
-    if auction.standing() == "bidding 0" {
+    if auction.stage_and_total() == "bidding 0" {
       expect auction.offers() == "" and prices(ani) == "a:10 b:none c:12"
     } else {
-      expect reply.end is not :status(204) and auction.standing() == "over_budget 0"
+      expect reply.end is not :status(204) and auction.stage_and_total() == "over_budget 0"
       expect auction.offers() == "a:withdrawn b:declined c:withdrawn"
       expect prices(ani) == "a:10 b:11 c:12"
     }
 
     expect fund.post("{auction.path}/reopen", "").status() == 204
-    expect auction.standing() == "bidding 0"
+    expect auction.stage_and_total() == "bidding 0"
   })
 }
 
@@ -145,12 +145,12 @@ test "a repeat of a closing or a reopening does nothing in a later round" with s
 
     closing = first.new_request("POST", "{auction.path}/close", "")
     reopening = second.new_request("POST", "{auction.path}/reopen", "")
-    expect closing.send().status() == 204 and auction.standing() == "over_budget 0"
+    expect closing.send().status() == 204 and auction.stage_and_total() == "over_budget 0"
     expect reopening.send().status() == 204
-    expect closing.send().status() == 204 and auction.standing() == "bidding 0"
+    expect closing.send().status() == 204 and auction.stage_and_total() == "bidding 0"
 
     expect auction.close().status() == 204
-    expect reopening.send().status() == 204 and auction.standing() == "over_budget 0"
+    expect reopening.send().status() == 204 and auction.stage_and_total() == "over_budget 0"
     expect auction.corridor().int_at("shortfall") == 3
   })
 }

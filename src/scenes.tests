@@ -156,7 +156,7 @@ pub fn TestAuction.decline(self, grower: TestClient, plot: Str) {
 pub fn TestAuction.corridor(self) -> Reply { @fund.get("{@path}/corridor") }
 
 // The stage and what's committed, as in "awarded 33".
-pub fn TestAuction.standing(self) -> Text {
+pub fn TestAuction.stage_and_total(self) -> Text {
   reply = @corridor()
   "{reply.text_at("stage")} {reply.int_at("committed")}"
 }
@@ -195,12 +195,13 @@ pub fn valley(
   (auction, ani, budi)
 }
 
-// The valley as an all-or-nothing auction that has just closed.
+// The same, when it has just closed.
 pub fn closed_valley(
   budget: Int,
   uncut_until: Str = "2040-01-01",
+  all_or_nothing: Bool = false,
 ) -> (TestAuction, TestClient, TestClient) {
-  (auction, ani, budi) = valley(budget, uncut_until, all_or_nothing: true)
+  (auction, ani, budi) = valley(budget, uncut_until, all_or_nothing)
   expect auction.close().status() == 204
   (auction, ani, budi)
 }
