@@ -1,7 +1,10 @@
 // What a new budget does after closing.
 import tasks
 import server/scenarios { anonymous, power_loss, start, TestClient }
-import ./scenes { closed_valley, is_refusal, set_clock, TestAuction, valley, with_server }
+import ./scenes {
+  closed_valley, is_refusal, midnight, one_plot_auction, set_clock, TestAuction, tomorrow, valley,
+  with_server,
+}
 
 const one_lane = "a:open b:open c:open"
 const two_lanes = "a:open b:open c:open d:open e:open f:open"
@@ -94,8 +97,8 @@ test "only staff set a budget, and not below zero" with scenarios {
 
 test "from the last day, a new budget ends an awarded auction" with scenarios {
   with_server(() => {
-    auction = closed_valley(40, "2027-03-02").0  // Today is 1 March.
-    set_clock("2027-03-02T00:00:00Z")
+    auction = closed_valley(40, tomorrow).0
+    set_clock(midnight)
     expect auction.set_budget(96).status() == 204 and auction.stage_and_total() == "expired 0"
     expect auction.offers() == "a:withdrawn b:withdrawn c:withdrawn"
     expect auction.corridor().int_at("budget") == 96
@@ -104,10 +107,10 @@ test "from the last day, a new budget ends an awarded auction" with scenarios {
 
 test "a budget can be cut to the signed contracts, but not below them" with scenarios {
   with_server(() => {
-    (auction, ani, _) = closed_valley(40, "2027-03-02")
+    (auction, ani, _) = closed_valley(40, tomorrow)
     auction.sign(ani, ["a", "b"])
     is_late = each(false, true)
-    if is_late { set_clock("2027-03-02T00:00:00Z") }
+    if is_late { set_clock(midnight) }
 
     // The first try finds the auction awarded, and the second finds it without a corridor.
     for _ in 0..2 {
@@ -139,9 +142,7 @@ test "the same budget plans again, and finds a plot that another auction's cut h
     with scenarios {
   with_server(() => {
     (auction, ani, _) = valley(70)
-    rival = scenes.open_auction(50)
-    rival.enter("b", "ani", [], ["first", "second"])
-    _ = rival.bid(ani, "b", 5)
+    rival = one_plot_auction(ani, "b", 5)
     for closing in [rival, auction] { expect closing.close().status() == 204 }
     expect auction.offers() == "d:open e:open f:open"
 

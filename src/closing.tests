@@ -1,7 +1,8 @@
 import tasks
 import server/scenarios
 import ./scenes {
-  closed_valley, drawn_auction, open_auction, sign_up, survey_json, valley, with_server,
+  closed_valley, drawn_auction, one_plot_auction, open_auction, sign_up, survey_json, valley,
+  with_server,
 }
 
 test "closing offers the cheapest chain what its growers asked" with scenarios {
@@ -137,9 +138,7 @@ test "an awarded corridor is secured once its whole chain is under contract, in 
     with scenarios {
   with_server(() => {
     (auction, ani, _) = valley(96)
-    other = open_auction(50, "2041-01-01")
-    other.enter("c", "ani", [], ["first", "second"])
-    _ = other.bid(ani, "c", 5)
+    other = one_plot_auction(ani, "c", 5, "2041-01-01")
     _ = other.close()
     _ = other.settle(ani, "c", "sign")
     expect not auction.corridor().contains("secured")

@@ -1,20 +1,14 @@
-// What becomes of a plot when its contract ends. A scene begins on 1 March 2027.
+// What becomes of a plot when its contract ends.
 import tasks
 import server/scenarios { day, power_loss, start, TestClient, wait }
-import ./scenes { open_auction, set_clock, sign_up, TestAuction, with_server }
-
-// Opens an auction of just Ani's plot z, and has her bid in it.
-fn auction_of_z(ani: TestClient, uncut_until: Str, price: Int) -> TestAuction {
-  auction = open_auction(50, uncut_until)
-  auction.enter("z", "ani", [], ["first", "second"])
-  expect auction.bid(ani, "z", price).status() == 204
-  auction
+import ./scenes {
+  midnight, one_plot_auction, set_clock, sign_up, TestAuction, tomorrow, with_server,
 }
 
 // Ani signs for z, at 10.
 fn contract_until_tomorrow() -> (TestAuction, TestClient) {
   ani = sign_up("ani")
-  auction = auction_of_z(ani, "2027-03-02", 10)
+  auction = one_plot_auction(ani, "z", 10, tomorrow)
   _ = auction.close()
   expect auction.settle(ani, "z", "sign").status() == 204
   (auction, ani)
@@ -30,8 +24,8 @@ test "a plot is paid for again once its contract has ended, and is then tied up 
     with scenarios {
   with_server(() => {
     (first, ani) = contract_until_tomorrow()
-    renewal = auction_of_z(ani, "2040-01-01", 12)
-    set_clock("2027-03-02T00:00:00Z")
+    renewal = one_plot_auction(ani, "z", 12)
+    set_clock(midnight)
     expect renewal.close().status() == 204
     expect_awarded(renewal, "z:open", 12)
     expect renewal.settle(ani, "z", "sign").status() == 204
@@ -47,7 +41,8 @@ test "a plot is paid for again once its contract has ended, and is then tied up 
     expect_awarded(first, "z:signed", 10)
     expect_awarded(renewal, "z:signed", 12)
 
-    (shorter, longer) = (auction_of_z(ani, "2039-01-01", 15), auction_of_z(ani, "2041-01-01", 15))
+    (shorter, longer) =
+      (one_plot_auction(ani, "z", 15, "2039-01-01"), one_plot_auction(ani, "z", 15, "2041-01-01"))
     for auction in [shorter, longer] { expect auction.close().status() == 204 }
     expect_awarded(shorter, "", 0)
     expect longer.corridor().text_at("stage") == "no_chain"
@@ -57,8 +52,8 @@ test "a plot is paid for again once its contract has ended, and is then tied up 
 test "an auction that closed just before a contract ended waits for staff to set its budget"
     with scenarios {
   with_server(() => {
-    renewal = auction_of_z(contract_until_tomorrow().1, "2040-01-01", 12)
-    set_clock("2027-03-01T23:59:59Z")
+    renewal = one_plot_auction(contract_until_tomorrow().1, "z", 12)
+    set_clock(midnight - 1s)
     expect renewal.close().status() == 204 and renewal.corridor().text_at("stage") == "no_chain"
     wait(day)
     expect renewal.corridor().text_at("stage") == "no_chain"
@@ -70,7 +65,7 @@ test "an auction that closed just before a contract ended waits for staff to set
 test "of two auctions that close at once, only one renews a contract" with scenarios {
   with_server(() => {
     (_, ani) = contract_until_tomorrow()
-    auctions = [auction_of_z(ani, "2040-01-01", 12), auction_of_z(ani, "2041-01-01", 12)]
+    auctions = [one_plot_auction(ani, "z", 12), one_plot_auction(ani, "z", 12, "2041-01-01")]
     wait(day)
     statuses = simulate(only: [], () => tasks.map_index(2, at => auctions[at].close().status()))
     expect statuses == [204, 204]
@@ -81,10 +76,10 @@ test "of two auctions that close at once, only one renews a contract" with scena
 test "a renewal can't be signed while the clock is set back into the last contract" with scenarios {
   with_server(() => {
     (_, ani) = contract_until_tomorrow()
-    renewal = auction_of_z(ani, "2040-01-01", 12)
-    set_clock("2027-03-02T01:00:00Z")
+    renewal = one_plot_auction(ani, "z", 12)
+    set_clock(midnight + 1h)
     _ = renewal.close()
-    set_clock("2027-03-01T23:00:00Z")
+    set_clock(midnight - 1h)
     expect renewal.settle(ani, "z", "sign").status() == 409
     wait(2h)
     expect renewal.settle(ani, "z", "sign").status() == 204

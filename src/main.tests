@@ -3,7 +3,10 @@ import server/access_test { Customer }
 import server/request_search
 import server/scenarios { TestClient, anonymous }
 import server/two_worlds
-import ./scenes { log_in, open_auction, sign_up, TestAuction, valley, with_server }
+import ./scenes {
+  log_in, midnight, one_plot_auction, open_auction, set_clock, sign_up, TestAuction, tomorrow,
+  valley, with_server,
+}
 
 test "the health check needs no token" with scenarios {
   with_server(() => { expect anonymous().get("/healthz").status() == 200 })
@@ -14,13 +17,9 @@ test "the health check needs no token" with scenarios {
 fn set_up_grower(name: Str) -> Customer {
   (grower, spare) = (sign_up(name), log_in(name))
   (auction, closed) = (open_auction(100), open_auction(100))
-  auction.enter("{name}-new", name, [], ["first", "second"])
-  _ = auction.bid(grower, "{name}-new", 60)
+  auction.add_lane(grower, "{name}-new", 60)
 
-  for plot in 0..5 {
-    closed.enter("{name}-{plot}", name, [], ["first", "second"])
-    _ = closed.bid(grower, "{name}-{plot}", 20)
-  }
+  for plot in 0..5 { closed.add_lane(grower, "{name}-{plot}", 20) }
 
   _ = closed.close()
   _ = closed.settle(grower, "{name}-0", "sign")
@@ -125,7 +124,7 @@ test "a losing price stays secret through reroutes, a raised budget and a second
   set_time_limit(5m)
   has_second_auction = each(false, true)
   two_worlds.run(with_server, worlds => {
-    (auction, ani, budi) = valley(70, "2027-03-02")  // Today is 1 March.
+    (auction, ani, budi) = valley(70, tomorrow)
     citra = sign_up("citra")
     auction.enter("g", "citra", ["d", "f"])
     _ = worlds.secretly_either(
@@ -151,10 +150,8 @@ test "a losing price stays secret through reroutes, a raised budget and a second
     if not has_second_auction { return }
 
     // The first auction ends, and Budi renews d. So the second has that plot for nothing.
-    (renewal, second) = (open_auction(50), open_auction(50))
-    scenes.set_clock("2027-03-02T00:00:00Z")
-    renewal.enter("d", "budi", [], ["first", "second"])
-    _ = renewal.bid(budi, "d", 20)
+    set_clock(midnight)
+    (renewal, second) = (one_plot_auction(budi, "d", 20), open_auction(50))
     _ = renewal.close()
     renewal.sign(budi, ["d"])
 

@@ -1,6 +1,6 @@
 import tasks
 import server/scenarios { day, power_loss, start, wait }
-import ./scenes { closed_valley, open_auction, sign_up, valley, with_server }
+import ./scenes { closed_valley, one_plot_auction, sign_up, tomorrow, valley, with_server }
 
 test "a decline reroutes through the contracts that are signed" with scenarios {
   with_server(() => {
@@ -84,12 +84,8 @@ test "two growers decline at once" with scenarios {
 
 test "of two auctions that close at once, only one offers for a plot" with scenarios {
   with_server(() => {
-    (auctions, ani) = ([open_auction(50), open_auction(50)], sign_up("ani"))
-    for auction in auctions {
-      auction.enter("a", "ani", [], ["first", "second"])
-      _ = auction.bid(ani, "a", 10)
-    }
-
+    ani = sign_up("ani")
+    auctions = [one_plot_auction(ani, "a", 10), one_plot_auction(ani, "a", 10)]
     statuses = simulate(only: [], () => tasks.map_index(2, at => auctions[at].close().status()))
     expect statuses == [204, 204]
     expect auctions.map(auction => auction.offers()).sorted() == ["", "a:open"]
@@ -113,9 +109,8 @@ test "whatever fails, a decline and its new route are saved together" with scena
 
 test "a contract that would delay no harvest can't be signed" with scenarios {
   with_server(() => {
-    (auction, ani) = (open_auction(50, "2027-03-02"), sign_up("ani"))  // Today is 1 March.
-    auction.enter("a", "ani", [], ["first", "second"])
-    _ = auction.bid(ani, "a", 10)
+    ani = sign_up("ani")
+    auction = one_plot_auction(ani, "a", 10, tomorrow)
     _ = auction.close()
     wait(day)
     expect auction.settle(ani, "a", "sign").text_at("error") == "expired"
@@ -124,10 +119,8 @@ test "a contract that would delay no harvest can't be signed" with scenarios {
 
 test "an offer that can no longer be signed doesn't make a later corridor dearer" with scenarios {
   with_server(() => {
-    (earlier, (later, ani, _)) = (open_auction(50, "2027-03-02"), valley(70))
-    earlier.enter("b", "ani", [], ["first", "second"])
-    _ = earlier.bid(ani, "b", 10)
-    _ = earlier.close()
+    (later, ani, _) = valley(70)
+    _ = one_plot_auction(ani, "b", 10, tomorrow).close()
     wait(day)
     _ = later.close()
     expect later.offers() == "a:open b:open c:open"
@@ -136,9 +129,8 @@ test "an offer that can no longer be signed doesn't make a later corridor dearer
 
 test "closing after the last day makes no offer" with scenarios {
   with_server(() => {
-    (auction, ani) = (open_auction(50, "2027-03-02"), sign_up("ani"))
-    auction.enter("a", "ani", [], ["first", "second"])
-    _ = auction.bid(ani, "a", 10)
+    ani = sign_up("ani")
+    auction = one_plot_auction(ani, "a", 10, tomorrow)
     wait(day)
     expect auction.close().status() == 204 and auction.offers() == ""
   })

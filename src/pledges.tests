@@ -1,6 +1,8 @@
 import tasks
 import server/scenarios { power_loss, start }
-import ./scenes { closed_valley, is_refusal, open_auction, set_clock, valley, with_server }
+import ./scenes {
+  closed_valley, is_refusal, midnight, one_plot_auction, set_clock, tomorrow, valley, with_server,
+}
 
 test "pledges become contracts together, with the chain's last signature" with scenarios {
   with_server(() => {
@@ -95,14 +97,12 @@ test "a pledge outlasts a plan that uses it, and needs a new signature after one
 test "a pledge keeps its plot from other auctions until its last day, and then never binds"
     with scenarios {
   with_server(() => {
-    (auction, ani, _) = closed_valley(40, "2027-03-02", all_or_nothing: true)  // Today is 1 March.
+    (auction, ani, _) = closed_valley(40, tomorrow, all_or_nothing: true)
     auction.sign(ani, ["a", "b"])
-    other = open_auction(50)
-    other.enter("a", "ani", [], ["first", "second"])
-    _ = other.bid(ani, "a", 5)
+    other = one_plot_auction(ani, "a", 5)
     expect other.close().status() == 204 and other.stage_and_total() == "no_chain 0"
 
-    set_clock("2027-03-02T00:00:00Z")
+    set_clock(midnight)
     expect is_refusal(auction.settle(ani, "c", "sign"), 409, "expired")
     expect other.set_budget(50).status() == 204
     expect other.stage_and_total() == "awarded 5"
@@ -119,9 +119,9 @@ test "a pledge keeps its plot from other auctions until its last day, and then n
 
 test "from the last day, a lapse binds no pledged chain" with scenarios {
   with_server(() => {
-    (auction, _, budi) = closed_valley(96, "2027-03-02", all_or_nothing: true)
+    (auction, _, budi) = closed_valley(96, tomorrow, all_or_nothing: true)
     auction.sign(budi, ["d", "e", "f"])
-    set_clock("2027-03-02T00:00:00Z")
+    set_clock(midnight)
     expect auction.settle(auction.fund, "b", "lapse").status() == 204
     expect auction.stage_and_total() == "expired 0"
   })
@@ -130,9 +130,7 @@ test "from the last day, a lapse binds no pledged chain" with scenarios {
 test "another auction's contract stands in for a pledge" with scenarios {
   with_server(() => {
     (auction, ani, _) = valley(40, all_or_nothing: true)
-    other = open_auction(50)
-    other.enter("b", "ani", [], ["first", "second"])
-    _ = other.bid(ani, "b", 5)
+    other = one_plot_auction(ani, "b", 5)
     _ = other.close()
     other.sign(ani, ["b"])
 
@@ -195,19 +193,17 @@ test "no pledge is made or bound while the clock is set back into its plot's las
     with scenarios {
   with_server(() => {
     (auction, ani, _) = valley(40, all_or_nothing: true)
-    earlier = open_auction(50, "2027-03-02")
-    earlier.enter("a", "ani", [], ["first", "second"])
-    _ = earlier.bid(ani, "a", 5)
+    earlier = one_plot_auction(ani, "a", 5, tomorrow)
     _ = earlier.close()
     earlier.sign(ani, ["a"])
-    set_clock("2027-03-02T01:00:00Z")
+    set_clock(midnight + 1h)
     _ = auction.close()
     auction.sign(ani, ["b"])
 
     for plot in ["a", "c"] {
-      set_clock("2027-03-01T23:00:00Z")
+      set_clock(midnight - 1h)
       expect auction.settle(ani, plot, "sign").status() == 409
-      set_clock("2027-03-02T01:00:00Z")
+      set_clock(midnight + 1h)
       auction.sign(ani, [plot])
     }
 

@@ -1,7 +1,8 @@
 import tasks
 import server/scenarios
 import ./scenes {
-  closed_valley, is_refusal, open_auction, set_clock, sign_up, survey_json, with_server,
+  closed_valley, is_refusal, midnight, open_auction, set_clock, sign_up, survey_json, tomorrow,
+  with_server,
 }
 
 test "staff enter, correct and remove a plot" with scenarios {
@@ -60,13 +61,13 @@ test "an id that another auction has for another grower is refused" with scenari
 
 test "an id is free for another grower from its auction's last day" with scenarios {
   with_server(() => {
-    ((first, ani, _), _) = (closed_valley(40, "2027-03-02"), sign_up("cici"))  // Today is 1 March.
+    ((first, ani, _), _) = (closed_valley(40, tomorrow), sign_up("cici"))
     first.sign(ani, ["a", "b", "c"])
 
     second = open_auction(40, "2039-01-01")
-    set_clock("2027-03-01T23:59:59Z")
+    set_clock(midnight - 1s)
     expect is_refusal(second.fund.put(second.plot("a"), survey_json("cici", [])), 409, "id_in_use")
-    set_clock("2027-03-02T00:00:00Z")
+    set_clock(midnight)
     second.enter("a", "cici", [])
   })
 }

@@ -1,6 +1,8 @@
 import tasks
 import server/scenarios { Call, day, TestClient, wait }
-import ./scenes { drawn_auction, open_auction, TestAuction, valley, with_server }
+import ./scenes {
+  day_after_tomorrow, drawn_auction, open_auction, TestAuction, tomorrow, valley, with_server,
+}
 
 const key = "the last request"
 
@@ -27,16 +29,13 @@ test "an offer keeps its plot from other auctions for just as long as it can be 
   with_server(() => {
     (auction, ani, budi) = valley(70)
     has_run_out = each(false, true)
-    rival = open_auction(50, if has_run_out { "2027-03-02" } else { "2027-03-03" })
-    for plot in ["e", "z"] {
-      rival.enter(plot, "budi", [], ["first", "second"])
-      _ = rival.bid(budi, plot, 10)
-    }
+    rival = open_auction(50, if has_run_out { tomorrow } else { day_after_tomorrow })
+    for plot in ["e", "z"] { rival.add_lane(budi, plot, 10) }
 
     _ = rival.close()
     _ = rival.settle(budi, "z", "sign")
     request = lead_up_to(each(Occasion.all), auction, ani)
-    wait(day)  // It's now 2 March.
+    wait(day)
 
     expect request.send().status() == 204
     expect auction.offers().contains("d:open e:open f:open") == has_run_out
@@ -47,7 +46,7 @@ test "an offer keeps its plot from other auctions for just as long as it can be 
 test "from its last day, whatever would plan an auction ends it" with scenarios {
   with_server(() => {
     occasion = each(Occasion.all)
-    (auction, ani, _) = valley(if occasion is :set_budget { 40 } else { 70 }, "2027-03-02")
+    (auction, ani, _) = valley(if occasion is :set_budget { 40 } else { 70 }, tomorrow)
     request = lead_up_to(occasion, auction, ani)
     wait(day)
 
@@ -98,8 +97,7 @@ test "a budget that covers the standing offers keeps their width" with scenarios
 test "a decline or a lapse keeps the width of the offers that still stand" with scenarios {
   with_server(() => {
     (auction, ani) = drawn_auction(crossing, 102)
-    auction.enter("h", "ani", [], ["first", "second"])
-    _ = auction.bid(ani, "h", 1)
+    auction.add_lane(ani, "h", 1)
     _ = auction.close()
     expect auction.stage_and_total() == "awarded 102" and auction.width() == 3
 
@@ -114,8 +112,7 @@ test "a decline or a lapse keeps the width of the offers that still stand" with 
 test "a secured auction keeps the width of the offers that widen it" with scenarios {
   with_server(() => {
     (auction, ani) = drawn_auction(crossing, 102, all_or_nothing: true)
-    auction.enter("h", "ani", [], ["first", "second"])
-    _ = auction.bid(ani, "h", 1)
+    auction.add_lane(ani, "h", 1)
     _ = auction.close()
     auction.sign(ani, ["h", "a", "g"])
 

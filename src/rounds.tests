@@ -2,7 +2,9 @@ import json
 import tasks
 import server/scenarios { anonymous, power_loss, start, TestClient }
 import ./growers { OwnPlots }
-import ./scenes { closed_valley, is_refusal, set_clock, TestAuction, valley, with_server }
+import ./scenes {
+  closed_valley, is_refusal, midnight, set_clock, TestAuction, tomorrow, valley, with_server,
+}
 
 // Each of the grower's prices, as in "a:10 b:none".
 fn prices(grower: TestClient) -> Text {
@@ -50,11 +52,11 @@ test "a further round drops the declined bids, and finds a corridor through a ne
 test "only an all-or-nothing auction is reopened, and only before its last day" with scenarios {
   with_server(() => {
     all_or_nothing = each(true, false)
-    (auction, ani, _) = closed_valley(40, "2027-03-02", all_or_nothing)
+    (auction, ani, _) = closed_valley(40, tomorrow, all_or_nothing)
     auction.sign(ani, ["a", "c"])
     auction.decline(ani, "b")
     is_late = each(true, false)
-    set_clock(if is_late { "2027-03-02T00:00:00Z" } else { "2027-03-01T23:59:59Z" })
+    set_clock(if is_late { midnight } else { midnight - 1s })
 
     before = auction.corridor().body
     if all_or_nothing and not is_late {

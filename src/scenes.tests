@@ -35,10 +35,12 @@ pub fn with_older_accounts(scene: fn()) {
   scenarios.run(serve_older_accounts, settings: admin_settings, scene)
 }
 
-pub fn set_clock(to: Str) {
-  wanted = time.parse(to) else panic("not a time")
-  move_clock(wanted - Moment.from_ms(checkpoint().at))
-}
+// A scene begins on 1 March 2027, just after 09:00 UTC.
+pub const tomorrow = "2027-03-02"
+pub const day_after_tomorrow = "2027-03-03"
+pub const midnight = time.parse("{tomorrow}T00:00:00Z") else panic("not a time")
+
+pub fn set_clock(to: Moment) { move_clock(to - Moment.from_ms(checkpoint().at)) }
 
 pub fn sign_up(name: Str) -> TestClient {
   as_user(name).with_login(anonymous().post("/join", "name={name}&password={name}+password", :form))
@@ -132,6 +134,12 @@ pub fn TestAuction.bid(self, grower: TestClient, plot: Str, price: Int) -> Reply
   grower.put("{@plot(plot)}/bid", json.object().put("price", price).finish())
 }
 
+// Enters a plot that touches both forests, and has its grower bid for it.
+pub fn TestAuction.add_lane(self, grower: TestClient, plot: Str, price: Int) {
+  @enter(plot, grower.name, [], ["first", "second"])
+  expect @bid(grower, plot, price).status() == 204
+}
+
 pub fn TestAuction.set_budget(self, budget: Int) -> Reply {
   @fund.put("{@path}/budget", json.object().put("budget", budget).finish())
 }
@@ -171,6 +179,18 @@ pub fn TestAuction.offers(self) -> Text {
   })
 
   offers.join(" ")
+}
+
+// Returns an auction that's ready to close, with a budget of 50 and a lane of just this plot.
+pub fn one_plot_auction(
+  grower: TestClient,
+  plot: Str,
+  price: Int,
+  uncut_until: Str = "2040-01-01",
+) -> TestAuction {
+  auction = open_auction(50, uncut_until)
+  auction.add_lane(grower, plot, price)
+  auction
 }
 
 // Returns an auction that's ready to close, and its growers Ani and Budi. These are their prices:
