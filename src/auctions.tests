@@ -3,7 +3,7 @@ import server/saved_state
 import server/scenarios
 import server/store
 import ./main as server
-import ./scenes { auction_json, closed_valley, log_in, sign_up, valley, with_server }
+import ./scenes { auction_json, closed_valley, log_in, sign_up, with_server }
 
 test "only staff open an auction, and only on sound terms" with scenarios {
   with_server(() => {
@@ -12,32 +12,6 @@ test "only staff open an auction, and only on sound terms" with scenarios {
     expect fund.post("/auctions", auction_json(-1)).status() == 400
     expect fund.post("/auctions", auction_json(100, "2020-01-01")).status() == 400
     expect sign_up("ani").post("/auctions", auction_json(100)).status() == 403
-  })
-}
-
-test "a larger budget finishes a corridor that a decline had broken" with scenarios {
-  with_server(() => {
-    (auction, ani, _) = valley(500)
-    expect auction.set_budget(60).status() == 204
-    _ = auction.close()
-
-    _ = auction.settle(ani, "a", "sign")
-    _ = auction.settle(ani, "b", "decline")
-    expect auction.set_budget(59).status() == 204 and auction.corridor().int_at("shortfall") == 14
-    expect auction.set_budget(72).status() == 204 and auction.corridor().int_at("shortfall") == 1
-    expect auction.set_budget(73).status() == 204
-    expect auction.offers() == "a:signed b:declined c:withdrawn d:open e:open f:open"
-  })
-}
-
-test "a withdrawn offer is made again if a later plan needs it" with scenarios {
-  with_server(() => {
-    (auction, ani, _) = closed_valley(40)
-    _ = auction.settle(ani, "a", "sign")
-    _ = auction.settle(ani, "c", "decline")
-    expect auction.offers() == "a:signed b:withdrawn c:declined"
-    _ = auction.set_budget(64)
-    expect auction.offers() == "a:signed b:open c:declined e:open f:open"
   })
 }
 

@@ -2,8 +2,8 @@
 import tasks
 import server/scenarios { anonymous, power_loss, start, TestClient }
 import ./scenes {
-  closed_valley, is_refusal, midnight, one_plot_auction, set_clock, TestAuction, tomorrow, valley,
-  with_server,
+  closed_valley, is_refusal, midnight, one_plot_auction, open_auction, set_clock, TestAuction,
+  tomorrow, valley, with_server,
 }
 
 const one_lane = "a:open b:open c:open"
@@ -51,6 +51,32 @@ test "a budget that's too small for any chain withdraws every offer" with scenar
   })
 }
 
+test "a larger budget finishes a corridor that a decline had broken" with scenarios {
+  with_server(() => {
+    (auction, ani, _) = valley(500)
+    expect auction.set_budget(60).status() == 204
+    _ = auction.close()
+
+    _ = auction.settle(ani, "a", "sign")
+    _ = auction.settle(ani, "b", "decline")
+    expect auction.set_budget(59).status() == 204 and auction.corridor().int_at("shortfall") == 14
+    expect auction.set_budget(72).status() == 204 and auction.corridor().int_at("shortfall") == 1
+    expect auction.set_budget(73).status() == 204
+    expect auction.offers() == "a:signed b:declined c:withdrawn d:open e:open f:open"
+  })
+}
+
+test "a withdrawn offer is made again if a later plan needs it" with scenarios {
+  with_server(() => {
+    (auction, ani, _) = closed_valley(40)
+    _ = auction.settle(ani, "a", "sign")
+    _ = auction.settle(ani, "c", "decline")
+    expect auction.offers() == "a:signed b:withdrawn c:declined"
+    _ = auction.set_budget(64)
+    expect auction.offers() == "a:signed b:open c:declined e:open f:open"
+  })
+}
+
 test "no budget brings back a plot that was declined or lapsed" with scenarios {
   with_server(() => {
     (auction, ani, _) = closed_valley(40)
@@ -92,6 +118,14 @@ test "only staff set a budget, and not below zero" with scenarios {
     expect auction.set_budget(-1).status() == 400
     expect auction.fund.put("/auctions/unknown/budget", `{"budget":96}`).status() == 404
     expect auction.corridor().int_at("budget") == 40 and auction.offers() == one_lane
+  })
+}
+
+test "a budget is at most 1,000,000,000,000,000" with scenarios {
+  with_server(() => {
+    auction = open_auction(40)
+    expect auction.set_budget(1_000_000_000_000_000).status() == 204
+    expect auction.set_budget(1_000_000_000_000_001).status() == 400
   })
 }
 
@@ -229,13 +263,5 @@ test "a repeat of an earlier request doesn't undo a later budget" with scenarios
 
     expect auction.set_budget(96).status() == 204 and retrying.set_budget(30).status() == 204
     expect summary(auction) == "96 awarded 96 {two_lanes}"
-  })
-}
-
-test "a budget is at most 1,000,000,000,000,000" with scenarios {
-  with_server(() => {
-    auction = scenes.open_auction(40)
-    expect auction.set_budget(1_000_000_000_000_000).status() == 204
-    expect auction.set_budget(1_000_000_000_000_001).status() == 400
   })
 }

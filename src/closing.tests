@@ -114,6 +114,16 @@ test "of two closings at once, just one succeeds" with scenarios {
   })
 }
 
+test "of two auctions that close at once, only one offers for a plot" with scenarios {
+  with_server(() => {
+    ani = sign_up("ani")
+    auctions = [one_plot_auction(ani, "a", 10), one_plot_auction(ani, "a", 10)]
+    statuses = simulate(only: [], () => tasks.map_index(2, at => auctions[at].close().status()))
+    expect statuses == [204, 204]
+    expect auctions.map(auction => auction.offers()).sorted() == ["", "a:open"]
+  })
+}
+
 test "whatever fails during closing, sending it again finishes the job" with scenarios {
   with_server(() => {
     auction = valley(60).0
@@ -121,16 +131,6 @@ test "whatever fails during closing, sending it again finishes the job" with sce
     _ = simulate(() => fund.post("{auction.path}/close", ""))
     expect fund.post("{auction.path}/close", "").status() == 204
     expect auction.offers() == "a:open b:open c:open"
-  })
-}
-
-test "a closing that's refused for its idempotency key leaves the bidding open" with scenarios {
-  with_server(() => {
-    (auction, ani, _) = valley(60)
-    fund = auction.fund.with_header("idempotency-key", "used")
-    expect fund.put("{auction.path}/budget", `{"budget":70}`).status() == 204
-    expect fund.post("{auction.path}/close", "").text_at("error") == "key_reused"
-    expect auction.bid(ani, "a", 15).status() == 204
   })
 }
 

@@ -1,8 +1,29 @@
-// What becomes of a plot when its contract ends.
+// What becomes of offers and contracts from their last day. replanning.tests tries each request
+// that plans then.
 import tasks
 import server/scenarios { day, power_loss, start, TestClient, wait }
 import ./scenes {
-  midnight, one_plot_auction, set_clock, sign_up, TestAuction, tomorrow, with_server,
+  midnight, one_plot_auction, set_clock, sign_up, TestAuction, tomorrow, valley, with_server,
+}
+
+test "a contract that would delay no harvest can't be signed" with scenarios {
+  with_server(() => {
+    ani = sign_up("ani")
+    auction = one_plot_auction(ani, "a", 10, tomorrow)
+    _ = auction.close()
+    wait(day)
+    expect auction.settle(ani, "a", "sign").text_at("error") == "expired"
+  })
+}
+
+test "an offer that can no longer be signed doesn't make a later corridor dearer" with scenarios {
+  with_server(() => {
+    (later, ani, _) = valley(70)
+    _ = one_plot_auction(ani, "b", 10, tomorrow).close()
+    wait(day)
+    _ = later.close()
+    expect later.offers() == "a:open b:open c:open"
+  })
 }
 
 // Ani signs for z, at 10.

@@ -1,6 +1,6 @@
 import tasks
-import server/scenarios { day, power_loss, start, wait }
-import ./scenes { closed_valley, one_plot_auction, sign_up, tomorrow, valley, with_server }
+import server/scenarios { power_loss, start }
+import ./scenes { closed_valley, valley, with_server }
 
 test "a decline reroutes through the contracts that are signed" with scenarios {
   with_server(() => {
@@ -82,16 +82,6 @@ test "two growers decline at once" with scenarios {
   })
 }
 
-test "of two auctions that close at once, only one offers for a plot" with scenarios {
-  with_server(() => {
-    ani = sign_up("ani")
-    auctions = [one_plot_auction(ani, "a", 10), one_plot_auction(ani, "a", 10)]
-    statuses = simulate(only: [], () => tasks.map_index(2, at => auctions[at].close().status()))
-    expect statuses == [204, 204]
-    expect auctions.map(auction => auction.offers()).sorted() == ["", "a:open"]
-  })
-}
-
 test "whatever fails, a decline and its new route are saved together" with scenarios {
   with_server(() => {
     (auction, ani, _) = closed_valley(70)
@@ -104,35 +94,6 @@ test "whatever fails, a decline and its new route are saved together" with scena
       or (offers == "a:open b:open c:open" and reply.end is not :status(204))
     expect auction.settle(retrying, "b", "decline").status() == 204
     expect auction.offers() == rerouted
-  })
-}
-
-test "a contract that would delay no harvest can't be signed" with scenarios {
-  with_server(() => {
-    ani = sign_up("ani")
-    auction = one_plot_auction(ani, "a", 10, tomorrow)
-    _ = auction.close()
-    wait(day)
-    expect auction.settle(ani, "a", "sign").text_at("error") == "expired"
-  })
-}
-
-test "an offer that can no longer be signed doesn't make a later corridor dearer" with scenarios {
-  with_server(() => {
-    (later, ani, _) = valley(70)
-    _ = one_plot_auction(ani, "b", 10, tomorrow).close()
-    wait(day)
-    _ = later.close()
-    expect later.offers() == "a:open b:open c:open"
-  })
-}
-
-test "closing after the last day makes no offer" with scenarios {
-  with_server(() => {
-    ani = sign_up("ani")
-    auction = one_plot_auction(ani, "a", 10, tomorrow)
-    wait(day)
-    expect auction.close().status() == 204 and auction.offers() == ""
   })
 }
 

@@ -51,15 +51,20 @@ test "from its last day, whatever would plan an auction ends it" with scenarios 
     wait(day)
 
     expect request.send().status() == 204
-    expect not auction.offers().contains("open")
+    expect if occasion is :close {
+      auction.offers() == ""
+    } else {
+      not auction.offers().contains("open")
+    }
+
     expect auction.corridor().text_at("stage") == "expired"
   })
 }
 
 test "a request that's refused for its idempotency key changes nothing" with scenarios {
   with_server(() => {
-    (auction, ani, _) = valley(70)
-    request = lead_up_to(each(Occasion.all), auction, ani)
+    ((auction, ani, _), occasion) = (valley(70), each(Occasion.all))
+    request = lead_up_to(occasion, auction, ani)
     other = open_auction(50)
     other.enter("z", "ani", [])
     expect other.bid(ani.with_header("idempotency-key", key), "z", 5).status() == 204
@@ -68,6 +73,7 @@ test "a request that's refused for its idempotency key changes nothing" with sce
     before = auction.corridor().body
     expect request.send().text_at("error") == "key_reused"
     expect auction.corridor().body == before
+    if occasion is :close { expect auction.bid(ani, "a", 15).status() == 204 }
   })
 }
 
