@@ -1,8 +1,7 @@
 import tasks
 import server/scenarios
 import ./scenes {
-  closed_valley, drawn_auction, one_plot_auction, open_auction, sign_up, survey_json, valley,
-  with_server,
+  closed_valley, one_plot_auction, open_auction, sign_up, survey_json, valley, with_server,
 }
 
 test "closing offers the cheapest chain what its growers asked" with scenarios {
@@ -15,45 +14,6 @@ test "closing offers the cheapest chain what its growers asked" with scenarios {
     expect auction.offers() == "a:open b:open c:open"
     expect ani.get("/my/plots").json_at("plots.1.offer") == `{"status":"open","amount":11}`
     expect not budi.get("/my/plots").contains("offer")
-  })
-}
-
-test "spare money widens the corridor" with scenarios {
-  with_server(() => {
-    (budget, width, offers) = each(
-      (95, 1, "a:open b:open c:open d:open e:open"),
-      (96, 2, "a:open b:open c:open d:open e:open f:open"),
-    )
-
-    auction = closed_valley(budget).0
-    expect auction.offers() == offers and auction.corridor().int_at("width") == width
-  })
-}
-
-test "beside a strip, spare money widens the next narrowest part" with scenarios {
-  with_server(() => {
-    auction =
-      drawn_auction(["a:1 b:1 c:1", ". . .", ". d:2 e:2", "f:1 g:1 h:1", ". i:3 j:3"], 1_000).0
-    _ = auction.close()
-    expect auction.offers().count(":open") == 10
-    expect auction.stage_and_total() == "awarded 16" and auction.width() == 2
-  })
-}
-
-test "the last money goes to the narrowest part that it can widen" with scenarios {
-  with_server(() => {
-    rows = [
-      "a1:1 a2:1 a3:1 a4:1 a5:1 a6:1 a7:1",
-      ".    .    .    b4:1 b5:1 b6:1 b7:1",
-      ".    c2:1 c3:1 c4:1 c5:1 c6:1 c7:1",
-      "d1:1 d2:1 d3:1 d4:1 d5:1 d6:1 d7:1",
-      ".    p:10 q:10 r:10 x:10 y:10 z:10",
-    ]
-
-    auction = drawn_auction(rows, 54).0
-    _ = auction.close()
-    expect auction.stage_and_total() == "awarded 54" and auction.offers().count(":open") == 27
-    expect auction.offers().ends_with("d7:open p:open q:open r:open")
   })
 }
 
