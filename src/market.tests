@@ -93,7 +93,9 @@ fn set_of(plots: [Text]) -> Int {
   model.set_of(plots.map(plot => plot.to_int() else panic("not a number")))
 }
 
-test "however growers answer, each plan is the cheapest that keeps the contracts" (seed: u64) {
+test "each plan keeps the contracts, and has the cheapest chain unless it keeps a width" (
+  seed: u64,
+) {
   var rng = random.new(seed), state = State {}, land = model.random_land(edit rng)
   for edit site in land { site.price += 1 }
   budget = rng.below(30)
@@ -320,91 +322,147 @@ fn bid_again(edit state: State, edit sale: Sale, edit rng: random.Rng) {
   _ = state.auctions.update(sale.id, auction => auction.stage = :closing)
 }
 
-test "auctions that share their land each get the plan that a plain model does" (seed: u64) {
-  var rng = random.new(seed), state = State {}, map = model.random_land(edit rng)
+// What a member may do to a sale.
+type Event = set_budget(Int) | settle(plot: Int, status: Status) | reopen
+
+fn Event.calls_for_plan(self) -> Bool { self is :set_budget(_) | :settle(_, :declined | :lapsed) }
+
+// Who makes the request, and their role.
+fn Event.author(self) -> (Text, Int) {
+  if self is :settle(plot, status) and status is not :lapsed {
+    (grower_of(plot), grower_role)
+  } else {
+    ("fund", staff_role)
+  }
+}
+
+fn Sale.settle(edit self, plot: Int, status: Status) {
+  @open &= ~(1 << plot)
+  @pledged &= ~(1 << plot)
+  match status {
+    :signed => @signed |= 1 << plot
+    :pledged => @pledged |= 1 << plot
+    else => @refused |= 1 << plot
+  }
+}
+
+// Several sales of one map, both as stored rows and as the model's accounts. `at` picks a sale.
+data World { map: List<Site>, state: State = State {}, sales: List<Sale> = [] }
+
+fn random_world(edit rng: random.Rng, all_or_nothing_count: Int) -> World {
+  var map = model.random_land(edit rng)
   while model.least_cost(map) is none { map = model.random_land(edit rng) }
 
   // One id begins another, so that a walk which strayed into the next auction would show.
-  var sales = List<Sale>()
-  for id in ["x", "x0", "y"] { sales.push(add_random_sale(edit state, edit rng, id, map)) }
-
-  for at in 0..each(0, 2) {
-    sales[at].all_or_nothing = true
-    _ = state.auctions.update(sales[at].id, auction => auction.terms.all_or_nothing = true)
+  var world = World { map }
+  for at, id in ["x", "x0", "y"] {
+    sale = add_random_sale(edit world.state, edit rng, id, map)
+    all_or_nothing = at < all_or_nothing_count
+    _ = world.state.auctions.update(id, auction => auction.terms.all_or_nothing = all_or_nothing)
+    world.sales.push(Sale { ..sale, all_or_nothing })
   }
+
+  world
+}
+
+// Returns none if the sale has a corridor, and nobody is left to answer.
+fn World.random_event(self, at: Int, edit rng: random.Rng) -> Event? {
+  sale = @sales[at]
+
+  // Staff may set any budget that covers the contracts, even while there are offers.
+  if rng.below(5) == 0 {
+    return :set_budget(model.price_of(sale.land, sale.signed) + rng.below(20))
+  }
+
+  signature = if sale.all_or_nothing { Status.pledged } else { Status.signed }
+  answers = plots_with(@state, sale.id, :open)
+      .flat_map(code => [signature, signature, :declined, :lapsed].map(status => (code, status)))
+    + plots_with(@state, sale.id, :pledged).map(code => (code, Status.declined))
+  if rng.choice(answers) is some((code, status)) {
+    return :settle(code.to_int() else panic("not a number"), status)
+  }
+
+  stage = @state.auction(sale.id).stage
+  if sale.all_or_nothing and stage is :over_budget(_) | :no_chain and rng.below(2) == 0 {
+    return :reopen
+  }
+
+  if stage is :awarded(_, _) { none } else { :set_budget(sale.budget + rng.below(5)) }
+}
+
+fn World.apply(edit self, at: Int, event: Event, year: Int) {
+  id = @sales[at].id
+  match event {
+    :set_budget(budget) => {
+      _ = @state.auctions.update(id, auction => auction.budget = budget)
+      @sales[at].budget = budget
+    }
+    :settle(plot, status) => {
+      answer(edit @state, id, "{plot}", status)
+      @sales[at].settle(plot, status)
+    }
+    :reopen => {
+      rounds.start_round(edit @state, id, new_year(year))
+      @sales[at].reopen()
+    }
+  }
+}
+
+fn World.plan_and_check(edit self, at: Int, year: Int) {
+  id = @sales[at].id
+  expiry.free_plots(edit @state, id, new_year(year))
+  for edit other in @sales {
+    if other.until_year <= year {
+      other.open = 0
+      other.pledged = 0
+    }
+  }
+
+  _ = replan(edit @state, id, new_year(year))
+  offered = check_plan(@state, @sales[at], @sales, year)
+  @sales[at].pledged &= offered
+  @sales[at].open = offered & ~@sales[at].pledged
+}
+
+// The plots that the sale has for nothing, since their contracts last long enough.
+fn World.held_for(self, at: Int, year: Int) -> Int { @sales[at].choices(@sales, year).0 }
+
+fn World.bind_and_check(edit self, at: Int, year: Int) {
+  id = @sales[at].id
+  pledges.bind(edit @state, id)
+  @sales[at].bind(@state.auction(id).stage, @held_for(at, year))
+  if @sales[at].all_or_nothing and @sales[at].signed != 0 {
+    expect model.can_cross(@map, @held_for(at, year))
+  }
+}
+
+// The store would save the change, the rows agree with the model, and no plot is tied up twice.
+fn World.check_change(self, before: State, event: Event, year: Int) {
+  (author, role) = event.author()
+  var tx = saved_state.fake_tx(author, new_year(year), role)
+  saved_state.run_rules(before, @state, edit tx)
+  expect tx.broken_rule is none
+
+  for sale in @sales { check_offers(@state, sale) }
+  running = @sales.filter(sale => sale.until_year > year)
+  for plot in 0..@map.size {
+    expect running.count(sale => model.has(sale.open | sale.pledged | sale.signed, plot)) <= 1
+  }
+}
+
+test "auctions that share their land each get the plan that a plain model does" (seed: u64) {
+  var rng = random.new(seed), world = random_world(edit rng, all_or_nothing_count: each(0, 2))
 
   // No sale has ended in the first 30 steps. The rest are at the very start of 2040 and of 2041.
   for year in List.filled(30, 2039) + List.filled(10, 2040) + List.filled(10, 2041) {
-    (before, at, now) = (copy state, rng.below(sales.size), new_year(year))
-    if sales[at].until_year <= year { continue }
-    var sale = sales[at], author = Text("fund"), plans = true
-    signature = if sale.all_or_nothing { Status.pledged } else { Status.signed }
-    answers = plots_with(state, sale.id, :open)
-        .flat_map(code => [signature, signature, :declined, :lapsed].map(status => (code, status)))
-      + plots_with(state, sale.id, :pledged).map(code => (code, Status.declined))
+    (before, at) = (copy world.state, rng.below(world.sales.size))
+    if world.sales[at].until_year <= year { continue }
+    event = world.random_event(at, edit rng) else continue
 
-    // Staff may set any budget that covers the contracts, even while there are offers.
-    if rng.below(5) == 0 {
-      sale.budget = model.price_of(sale.land, sale.signed) + rng.below(20)
-      _ = state.auctions.update(sale.id, auction => auction.budget = sale.budget)
-    } else if rng.choice(answers) is some((code, status)) {
-      plot = code.to_int() else panic("not a number")
-      answer(edit state, sale.id, code, status)
-      if status is not :lapsed { author = grower_of(plot) }
-      plans = status != signature
-      sale.open &= ~(1 << plot)
-      sale.pledged &= ~(1 << plot)
-      match status {
-        :signed => sale.signed |= 1 << plot
-        :pledged => sale.pledged |= 1 << plot
-        else => sale.refused |= 1 << plot
-      }
-    } else if sale.all_or_nothing
-        and state.auction(sale.id).stage is :over_budget(_) | :no_chain
-        and rng.below(2) == 0 {
-      rounds.start_round(edit state, sale.id, now)
-      sale.reopen()
-      plans = false
-    } else if state.auction(sale.id).stage is not :awarded(_, _) {
-      sale.budget += rng.below(5)
-      _ = state.auctions.update(sale.id, auction => auction.budget = sale.budget)
-    } else {
-      continue
-    }
-
-    sales[at] = sale
-    if plans {
-      expiry.free_plots(edit state, sale.id, now)
-      for edit other in sales {
-        if other.until_year <= year {
-          other.open = 0
-          other.pledged = 0
-        }
-      }
-
-      _ = replan(edit state, sale.id, now)
-      offered = check_plan(state, sale, sales, year)
-      sales[at].pledged &= offered
-      sales[at].open = offered & ~sales[at].pledged
-    }
-
-    pledges.bind(edit state, sale.id)
-    sales[at].bind(state.auction(sale.id).stage, sale.choices(sales, year).0)
-    if sale.all_or_nothing and sales[at].signed != 0 {
-      expect model.can_cross(map, sale.choices(sales, year).0)
-    }
-
-    role = if author == "fund" { staff_role } else { grower_role }
-    var tx = saved_state.fake_tx(author, now, role)
-    saved_state.run_rules(before, state, edit tx)
-    expect tx.broken_rule is none
-    for each_sale in sales { check_offers(state, each_sale) }
-    for plot in 0..map.size {
-      expect sales.count(
-        it => it.until_year > year and model.has(it.open | it.pledged | it.signed, plot)
-      ) <= 1
-    }
-
-    if state.is_bidding(sale.id) { bid_again(edit state, edit sales[at], edit rng) }
+    world.apply(at, event, year)
+    if event.calls_for_plan() { world.plan_and_check(at, year) }
+    world.bind_and_check(at, year)
+    world.check_change(before, event, year)
+    if event is :reopen { bid_again(edit world.state, edit world.sales[at], edit rng) }
   }
 }

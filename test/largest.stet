@@ -1,7 +1,7 @@
 // Runs an auction of the most plots through the built server, and kills the server partway.
 //
-// The map is a wedge that grows from one plot at the first forest. That's the slowest shape that we
-// know of, since each column is the narrowest part in its turn.
+// The map is a wedge that grows from one plot at the first forest. That's slow to plan, since each
+// column is the narrowest part in its turn. Some maps whose plots have more neighbors are slower.
 import exec
 import json
 import tasks
